@@ -1,0 +1,135 @@
+// Every edit that has arrived, how it ended, and what each phone's temporary numbers stand for.
+import ./edits { Edit, EditId, Phone, Seq }
+import ./outcomes { Outcome, SetAside }
+
+// A temporary number is only ever stored together with its phone.
+data TemporaryId { phone: Phone, number: Int }
+
+// The edit that first gave a new feature this number, and the next that did, if any.
+data Creators { first: Seq, second: Seq? = none }
+
+// An edit is *released* once all of its phone's earlier edits have arrived.
+pub type Ledger {
+  pub readonly edits: Map<EditId, Edit> = Map(),
+  pub readonly outcomes: Map<EditId, Outcome> = Map(),
+  pub readonly released: List<EditId> = [],
+  last_released: Map<Phone, Seq> = Map(),
+  creators: Map<TemporaryId, Creators> = Map(),
+}
+  claim every id, found in @creators {
+    creates(@edits, EditId { phone: id.phone, seq: found.first }, id.number)
+  }
+
+  // No edit is lost or replaced, and an outcome is final.
+  claim every method {
+    (every id, known in old @edits { @edits.has(id) and identical(@edits[id], known) })
+      and every id, outcome in old @outcomes {
+        @outcomes.has(id) and identical(@outcomes[id], outcome)
+      }
+  }
+
+spec fn creates(known: Map<EditId, Edit>, id: EditId, number: Int) -> Bool {
+  known.get(id) is some(found)
+    and found.content is :readable(:create(create))
+    and create.id == number
+}
+
+pub fn Ledger.new() -> Ledger { Ledger {} }
+
+pub type Arrival =
+  | accepted(released: List<EditId>)
+  | resent
+  | mismatched  // a different edit already has this phone and number
+
+// Returns the lowest number that hasn't arrived from this phone.
+pub fn Ledger.first_missing(self, phone: Phone) -> Seq {
+  if @last_released.get(phone) is some(last) { last + 1 } else { 1 }
+}
+
+pub fn Ledger.receive(edit self, arrived: Edit) -> Arrival {
+  // An edit is accepted just once, and sending it again changes nothing.
+  claim (result is :accepted(_)) == not (old @edits).has(arrived.id)
+  claim if result is :accepted(_) { @edits.has(arrived.id) } else { identical(self, old self) }
+
+  if @edits.get(arrived.id) is some(known) {
+    return if known == arrived { :resent } else { :mismatched }
+  }
+
+  @edits[arrived.id] = arrived
+  var newly_released = List<EditId>()
+  while @release_next(arrived.id.phone) is some(id) { newly_released.push(id) }
+  :accepted(newly_released)
+}
+
+fn Ledger.release_next(edit self, phone: Phone) -> EditId? {
+  id = EditId { phone, seq: @first_missing(phone) }
+  next = try @edits.get(id)
+  if next.content is :readable(:create(create)) {
+    temporary = TemporaryId { phone, number: create.id }
+    if edit @creators.get(temporary) is some(found) {
+      found.second = found.second else id.seq
+    } else {
+      @creators[temporary] = Creators { first: id.seq }
+    }
+  }
+
+  @last_released[phone] = id.seq
+  @released.push(id)
+  id
+}
+
+pub fn Ledger.settle(edit self, id: EditId, outcome: Outcome) {
+  require @edits.has(id), not @outcomes.has(id)
+
+  @outcomes[id] = outcome
+}
+
+// Names a feature in the same way for every phone.
+pub type Identity = real(Int) | to_be_created_by(EditId)
+
+fn Ledger.creator(self, user: EditId, number: Int) -> EditId {
+  claim if succeeds {
+    result.phone == user.phone and result.seq <= user.seq and creates(@edits, result, number)
+  }
+
+  found = @creators.get(TemporaryId { phone: user.phone, number })
+  if found is not some(creators) or creators.first > user.seq {
+    fail SetAside { reason: :bad_reference, detail: "no earlier edit creates {number}" }
+  }
+
+  // Once a number is reused, nobody can tell which of the two features a later edit means.
+  if creators.second is some(second) and second <= user.seq {
+    fail SetAside {
+      reason: :bad_reference,
+      detail: "edits {creators.first} and {second} both create {number}",
+    }
+  }
+
+  EditId { phone: user.phone, seq: creators.first }
+}
+
+// Returns the feature that the edit `user` means by `number`, or fails if there can't be one.
+pub fn Ledger.identify(self, user: EditId, number: Int) -> Identity {
+  claim if number > 0 { succeeds and result == :real(number) }
+
+  // A temporary number only stands for what the same phone created under that number.
+  claim if number < 0 and succeeds {
+    any creator, _ in @edits {
+      creator.phone == user.phone and creates(@edits, creator, number) and match result {
+        :real(id) => @outcomes.get(creator) is some(:done(done)) and done.id == id
+        :to_be_created_by(pending) => pending == creator and not @outcomes.has(creator)
+      }
+    }
+  }
+
+  if number > 0 { return :real(number) }
+  creator = @creator(user, number)
+  match @outcomes.get(creator) {
+    none => :to_be_created_by(creator)
+    some(:done(done)) => :real(done.id)
+    some(:set_aside(_)) => fail SetAside {
+      reason: :depends,
+      detail: "edit {creator.seq}, which creates {number}, was set aside",
+    }
+  }
+}
