@@ -127,9 +127,10 @@ pub fn Ledger.identify(self, user: EditId, number: Int) -> Identity {
   match @outcomes.get(creator) {
     none => :to_be_created_by(creator)
     some(:done(done)) => :real(done.id)
-    some(:set_aside(_)) => fail SetAside {
-      reason: :depends,
-      detail: "edit {creator.seq}, which creates {number}, was set aside",
-    }
+    some(:set_aside(_)) => fail creator_set_aside(creator, number)
   }
+}
+
+pub fn creator_set_aside(creator: EditId, number: Int) -> SetAside {
+  SetAside { reason: :depends, detail: "edit {creator.seq}, which creates {number}, was set aside" }
 }

@@ -1,0 +1,150 @@
+// Works out what to upload for a bundle of edits, given what the map has now.
+import json { Json }
+import ./drafts { Draft, MissingPoint, Operation, Stored }
+import ./edits { Action, Change, Create, Delete, EditId }
+import ./features { Feature }
+import ./ledger { Identity, Ledger }
+import ./merging { Conflict }
+import ./outcomes { Done, Outcome, SetAside }
+
+pub data Verdict { id: EditId, outcome: Outcome }
+
+// The verdicts hold only if the server accepts the operations. Until then they have placeholders
+// for the ids of new features.
+pub data Plan { operations: List<Operation>, verdicts: List<Verdict> }
+pub Plan is Json
+
+// Returns the features that an edit touches. An id that stands for nothing is left out, and the
+// edit is set aside for it when its bundle is planned.
+pub fn features_of(known: Ledger, id: EditId) -> List<Identity> {
+  :readable(action) = known.edits[id].content else return []
+  action.ids().filter_map(number => known.identify(id, number) catch SetAside(_) { none })
+}
+
+// Returns the real ids that have to be looked up before these edits can be planned.
+pub fn ids_to_look_up(known: Ledger, bundle: [EditId]) -> List<Int> {
+  var ids = Set<Int>()
+  for id in bundle {
+    for feature in features_of(known, id) {
+      if feature is :real(real_id) { ids.add(real_id) }
+    }
+  }
+
+  ids.keys()
+}
+
+pub fn plan(known: Ledger, bundle: [EditId], looked_up: [Stored]) -> Plan {
+  var planner = Planner { known, draft: Draft.new(looked_up) }, verdicts = List<Verdict>()
+  for id in bundle { verdicts.push(Verdict { id, outcome: planner.decide(id) }) }
+
+  Plan { operations: planner.draft.operations, verdicts }
+}
+
+pub fn Plan.created_count(self) -> Int { @operations.count(operation => operation is :create(_)) }
+
+// Returns the verdicts with the real ids that the server gave to the placeholders -1, -2 and so on.
+pub fn Plan.final_verdicts(self, new_ids: [Int]) -> List<Verdict> {
+  require new_ids.size == @created_count()
+
+  @verdicts.map(verdict => Verdict {
+    id: verdict.id,
+    outcome: match verdict.outcome {
+      :done(done) => :done(Done { ..done, id: real_id(done.id, new_ids) })
+      :set_aside(why) => :set_aside(SetAside {
+        ..why,
+        on_map: why.on_map.map(feature => feature.renumbered(id => real_id(id, new_ids))),
+      })
+    },
+  })
+}
+
+fn real_id(id: Int, new_ids: [Int]) -> Int {
+  if id < 0 { new_ids[-id - 1] } else { id }
+}
+
+type Planner { known: read Ledger, draft: Draft, placeholders: Map<EditId, Int> = Map() }
+
+fn Planner.decide(edit self, id: EditId) -> Outcome {
+  match @known.edits[id].content {
+    :unreadable(unreadable) =>
+      :set_aside(SetAside { reason: :unreadable, detail: unreadable.problem })
+    :readable(action) => :done(@add(id, action) catch SetAside(why) { return :set_aside(why) })
+  }
+}
+
+// Adds the action's operation to the draft, if it needs one. A failure leaves the draft as it was.
+fn Planner.add(edit self, id: EditId, action: Action) -> Done {
+  match action {
+    :create(create) => @create(id, create)
+    :change(change) => @change(id, change)
+    :delete(delete) => @delete(id, delete)
+  } catch MissingPoint(missing) {
+    // The phone has no number for a point that someone else added to the path.
+    number = action.ids()
+        .first_where(number => (@draft_id(id, number) catch SetAside(_) { none }) == missing.id)
+      else missing.id
+    fail SetAside { reason: :conflict, detail: "{number} isn't a point on the map" }
+  }
+}
+
+fn Planner.create(edit self, id: EditId, create: Create) -> Done {
+  _ = @known.identify(id, create.id)  // This fails if the number has been used before.
+  placeholder = @draft.create(@in_draft_ids(id, create.after))
+  @placeholders[id] = placeholder
+  Done { effect: :uploaded, id: placeholder }
+}
+
+fn Planner.change(edit self, id: EditId, change: Change) -> Done {
+  target = @draft_id(id, change.id)
+  before = @in_draft_ids(id, change.before)
+  after = @in_draft_ids(id, change.after)
+  current = @draft.get(target)
+    else fail SetAside { reason: :conflict, detail: "{change.id} is no longer on the map" }
+  merged = merging.merge(before, after, current.feature) catch conflict {
+    fail describe(conflict, current.feature)
+  }
+
+  if merged == current.feature { return Done { effect: :unchanged, id: target } }
+
+  @draft.update(current, merged)
+  Done { effect: if merged == after { :uploaded } else { :merged }, id: target }
+}
+
+fn Planner.delete(edit self, id: EditId, delete: Delete) -> Done {
+  target = @draft_id(id, delete.id)
+  current = @draft.get(target) else return Done { effect: :unchanged, id: target }
+  merging.check_deletion(
+    @in_draft_ids(id, delete.before),
+    current.feature,
+  ) catch Conflict(conflict) {
+    fail describe(conflict, current.feature)
+  }
+
+  @draft.delete(current)
+  Done { effect: :uploaded, id: target }
+}
+
+// Rewrites one of a phone's ids as a real id, or as a placeholder in this bundle.
+fn Planner.draft_id(self, user: EditId, number: Int) -> Int {
+  match @known.identify(user, number) {
+    :real(id) => id
+    :to_be_created_by(creator) if creator == user => fail SetAside {
+      reason: :bad_reference,
+      detail: "a path can't run through itself",
+    }
+
+    // The schedule put the creator in this bundle, so without a placeholder it was set aside.
+    :to_be_created_by(creator) =>
+      @placeholders.get(creator) else fail ledger.creator_set_aside(creator, number)
+  }
+}
+
+fn Planner.in_draft_ids(self, user: EditId, feature: Feature) -> Feature {
+  feature.renumbered(number => @draft_id(user, number))
+}
+
+fn describe(conflict: Conflict, on_map: Feature) -> SetAside {
+  var values = conflict.in_tags.map(key => "the tag {json.quote(key)}")
+  if conflict.in_shape { values.insert(0, "the shape") }
+  SetAside { reason: :conflict, detail: "someone else changed {values.join(", ")}", on_map }
+}
