@@ -9,6 +9,10 @@ import ./outcomes { Done, Outcome, SetAside }
 
 pub data Verdict { id: EditId, outcome: Outcome }
 
+pub fn Verdict.has_operation(self) -> Bool {
+  @outcome is :done(done) and done.effect is not :unchanged
+}
+
 // The verdicts hold only if the server accepts the operations. Until then they have placeholders
 // for the ids of new features.
 pub data Plan { operations: List<Operation>, verdicts: List<Verdict> }

@@ -1,0 +1,177 @@
+// Takes each bundle from its lookup to its receipts. This uses no ports: it's told what has
+// arrived, and says what to save, print and send.
+import backoff
+import ./calls { Call, Reply }
+import ./drafts { Stored }
+import ./edits { Edit, EditId }
+import ./history { Conclusion, History, Page, Upload }
+import ./outcomes { SetAside }
+import ./plans { Verdict }
+import ./receipts { Receipt }
+import ./schedule { BundleId, BundleSize, Schedule }
+
+pub type Jobs = Int where it >= 1
+
+// `run_id` has to differ from every other run's, since the idempotency keys are made from it.
+pub data Settings { bundle_size: BundleSize, jobs: Jobs, run_id: Text }
+
+// The page has to be saved first, because the receipts and the calls rely on it.
+pub data Output { page: Page, receipts: List<Receipt>, calls: List<Call> }
+
+// A bundle that's under way.
+type Run {
+  edits: List<EditId>,  // those that have no outcome yet
+  reach: BundleSize,    // how many to try at once, which shrinks to find one that's refused
+  stale_count: Int = 0,
+  upload: Text? = none,  // the key that the server has yet to answer
+}
+
+fn Run.next_part(self) -> [EditId] { @edits.first_items(@reach) }
+
+pub type Uploader {
+  pub readonly past: History,
+  settings: Settings,
+  queue: Schedule,
+  runs: Map<BundleId, Run> = Map(),
+  upload_count: Int = 0,
+  receipts: List<Receipt> = [],
+  calls: List<Call> = [],
+}
+
+// Carries on from where the last run stopped.
+pub fn Uploader.new(take past: History, settings: Settings) -> Uploader {
+  var uploader = Uploader { past, settings, queue: Schedule.new(settings.bundle_size) }
+  var resumed = Set<EditId>()
+  for key, plan in copy uploader.past.in_doubt {
+    uploader.resume(Upload { key, plan })
+    resumed.extend(plan.verdicts.map(verdict => verdict.id))
+  }
+
+  for id in uploader.past.unsettled() {
+    if not resumed.has(id) { uploader.enqueue(id) }
+  }
+
+  uploader
+}
+
+fn Uploader.resume(edit self, upload: Upload) {
+  ids = upload.plan.verdicts.map(verdict => verdict.id)
+  bundle = @queue.resume(ids.flat_map(id => plans.features_of(@past.known, id)))
+  @runs[bundle] = Run { edits: ids, reach: @settings.bundle_size, upload: upload.key }
+  @calls.push(Call { bundle, request: :upload(upload) })
+}
+
+fn Uploader.enqueue(edit self, id: EditId) { @queue.add(id, plans.features_of(@past.known, id)) }
+
+// Takes in edits that arrived together. A new one that can be uploaded gets its receipt when it's
+// settled, and the others get one now.
+pub fn Uploader.receive(edit self, batch: [Edit]) {
+  arrivals = batch.map(arrived => @past.receive(arrived))
+  for at, arrival in arrivals {
+    id = batch[at].id
+    match arrival {
+      :accepted(released) => {
+        for next in released { @enqueue(next) }
+        receipt = receipts.receipt_for(@past.known, id)
+        if receipt.status is :waiting { @receipts.push(receipt) }
+      }
+      :resent => @receipts.push(receipts.receipt_for(@past.known, id))
+      :mismatched => @receipts.push(receipts.for_mismatch(id))
+    }
+  }
+}
+
+pub fn Uploader.hear(edit self, reply: Reply) {
+  bundle = reply.bundle
+  match reply.answer {
+    :found(looked_up) => return @submit(bundle, looked_up)
+    :accepted(new_ids) => {
+      upload = @answered_upload(bundle)
+      @conclude(upload.key, upload.plan.final_verdicts(new_ids))
+      @runs[bundle].stale_count = 0
+    }
+    :stale => {
+      @conclude(@answered_upload(bundle).key, [])
+      @runs[bundle].stale_count += 1
+    }
+    :refused(why) => @narrow_down(bundle, why)
+  }
+
+  @go_on(bundle)
+}
+
+// Starts the bundles that there's room for, and returns all that there is to do.
+pub fn Uploader.take_output(edit self) -> Output {
+  while @runs.size < @settings.jobs and @queue.start_next() is some(bundle) {
+    @runs[bundle.id] = Run { edits: bundle.edits, reach: @settings.bundle_size }
+    @go_on(bundle.id)
+  }
+
+  Output {
+    page: @past.take_unsaved(),
+    receipts: replace(edit @receipts, []),
+    calls: replace(edit @calls, []),
+  }
+}
+
+// After `take_output`, this means that every edit is settled or waiting for a missing one.
+pub fn Uploader.is_idle(self) -> Bool { @runs.is_empty() }
+
+// Looks up what the bundle's remaining edits need, or finishes it if there are none.
+fn Uploader.go_on(edit self, bundle: BundleId) {
+  edit run = @runs[bundle]
+  run.edits.retain(id => not @past.known.outcomes.has(id))
+  if run.edits.is_empty() {
+    _ = @runs.swap_remove(bundle)
+    return @queue.finish(bundle)
+  }
+
+  delay = if run.stale_count == 0 { 0s } else { backoff.delay_after(run.stale_count, 50ms, 10s) }
+  ids = plans.ids_to_look_up(@past.known, run.next_part())
+  @calls.push(Call { bundle, request: :look_up(ids, delay) })
+}
+
+fn Uploader.submit(edit self, bundle: BundleId, looked_up: [Stored]) {
+  plan = plans.plan(@past.known, @runs[bundle].next_part(), looked_up)
+  if plan.operations.is_empty() {
+    @conclude(none, plan.final_verdicts([]))
+    return @go_on(bundle)
+  }
+
+  @upload_count += 1
+  upload = Upload { key: "{@settings.run_id}-{@upload_count}", plan }
+  @past.begin(upload)
+  @runs[bundle].upload = upload.key
+  @calls.push(Call { bundle, request: :upload(upload) })
+}
+
+fn Uploader.answered_upload(edit self, bundle: BundleId) -> Upload {
+  key = @runs[bundle].upload.take() else panic("only an upload gets this answer")
+  Upload { key, plan: @past.in_doubt[key] }
+}
+
+// The server doesn't say which operation it refused, so half as many edits are tried each time,
+// until one is refused by itself.
+fn Uploader.narrow_down(edit self, bundle: BundleId, why: Str) {
+  upload = @answered_upload(bundle)
+  suspects = upload.plan.verdicts.filter(verdict => verdict.has_operation())
+  if suspects is [culprit] {
+    outcome = SetAside { reason: :refused, detail: why }
+    @conclude(upload.key, [Verdict { id: culprit.id, outcome: :set_aside(outcome) }])
+    @runs[bundle].reach = @settings.bundle_size
+  } else {
+    @conclude(upload.key, [])
+    @runs[bundle].reach = min(upload.plan.verdicts.size / 2, @settings.bundle_size)
+  }
+}
+
+fn Uploader.conclude(edit self, key: Text?, verdicts: [Verdict]) {
+  @past.conclude(Conclusion { key, verdicts: copy verdicts })
+  for verdict in verdicts {
+    @receipts.push(receipts.receipt_for(@past.known, verdict.id))
+    if verdict.outcome is :done(done)
+        and @past.known.edits[verdict.id].content is :readable(:create(_)) {
+      @queue.link(:to_be_created_by(verdict.id), :real(done.id))
+    }
+  }
+}

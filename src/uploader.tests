@@ -1,0 +1,136 @@
+import ./edits { Action }
+import ./fake_map { FakeMap }
+import ./receipts { Status }
+import ./samples { change, create, delete, path, point, sent }
+
+// An uploader and a map, with the calls between them held until the test lets each one through.
+type Rig {
+  uploader: Uploader,
+  map: FakeMap = FakeMap {},
+  pages: List<Page> = [],
+  receipts: List<Receipt> = [],
+  calls: List<Call> = [],
+}
+
+fn Rig.new(bundle_size: BundleSize = 10, jobs: Jobs = 4) -> Rig {
+  Rig { uploader: Uploader.new(History.new(), Settings { bundle_size, jobs, run_id: "run" }) }
+}
+
+fn Rig.collect(edit self) {
+  output = @uploader.take_output()
+  @pages.push(output.page)
+  @receipts.extend(output.receipts)
+  @calls.extend(output.calls)
+}
+
+fn Rig.send(edit self, phone: Str, actions: [Action]) {
+  @uploader.receive(List.filled_by(actions.size, at => sent(phone, at + 1, actions[at])))
+  @collect()
+}
+
+// Has the map carry out a call, and returns the reply without delivering it.
+fn Rig.serve(edit self, at: Size = 0) -> Reply {
+  call = @calls.remove(at)
+  answer = match call.request {
+    :look_up(ids, _) => calls.Answer.found(@map.look_up(ids))
+    :upload(upload) => @map.upload(upload.key, upload.plan.operations)
+  }
+
+  Reply { bundle: call.bundle, answer }
+}
+
+fn Rig.step(edit self, at: Size = 0) {
+  reply = @serve(at)
+  @uploader.hear(reply)
+  @collect()
+}
+
+fn Rig.finish(edit self) {
+  while not @calls.is_empty() { @step() }
+  expect @uploader.is_idle() and @uploader.past.unsettled().is_empty()
+}
+
+fn Rig.restart(edit self) {
+  var past = History.new()
+  for page in @pages { past.replay(page) }
+  @uploader = Uploader.new(past, Settings { ..@uploader.settings, run_id: "run{@pages.size}" })
+  @calls.clear()
+  @collect()
+}
+
+fn Rig.statuses(self) -> List<Status> {
+  @receipts.sorted_by(receipt => receipt.seq).map(receipt => receipt.status)
+}
+
+// Returns the id that the phone's receipts gave it for one of its numbers.
+fn Rig.real_id(self, phone: Str, number: Int) -> Int {
+  if number > 0 { return number }
+  @receipts.first_where(receipt => receipt.phone == phone and receipt.temporary_id == number)?.id
+    else panic("no receipt has that number")
+}
+
+test "a path that's over the limit follows its points, by their real ids" {
+  var rig = Rig.new(bundle_size: 2)
+  rig.send("amina", [
+    create(-1, point()),
+    create(-2, point()),
+    create(-3, point()),
+    create(-4, path([-3, -2, -1])),
+  ])
+  rig.finish()
+  expect rig.map.applied_sizes == [2, 2]
+  expect rig.map.feature(rig.real_id("amina", -4))
+    == path([-3, -2, -1].map(number => rig.real_id("amina", number)))
+}
+
+test "no more bundles run at once than there are jobs" {
+  var rig = Rig.new(jobs: 2)
+  rig.send("amina", [create(-1, point()), create(-2, point()), create(-3, point())])
+  expect rig.calls.size == 2
+  rig.finish()
+  expect rig.map.stored.size == 3
+}
+
+test "a change that lands between the lookup and the upload is merged, or conflicts" {
+  var rig = Rig.new()
+  rig.map.put(7, point())
+  rig.send("amina", [change(7, point(), point("a=1")), change(7, point("a=1"), point("a=1 b=1"))])
+  rig.step()
+  rig.map.put(7, point("b=2"))
+  rig.finish()
+  expect rig.statuses() == [:merged, :set_aside]
+  expect rig.map.feature(7) == point("a=1 b=2")
+}
+
+test "when the server refuses a bundle, only the edit at fault is set aside" {
+  var rig = Rig.new()
+  rig.send("amina", [
+    create(-1, point()),
+    create(-2, point()),
+    create(-3, path([-1, -2])),
+    delete(-1, point()),
+    change(-3, path([-1, -2]), path([-1, -2], "a=1")),
+  ])
+  rig.finish()
+  expect rig.statuses() == [:uploaded, :uploaded, :uploaded, :set_aside, :uploaded]
+  expect rig.map.feature(503) == path([501, 502], "a=1")
+}
+
+test "an upload whose reply was lost in a crash isn't made twice" {
+  var rig = Rig.new()
+  rig.send("amina", [create(-1, point())])
+  rig.step()
+  _ = rig.serve()
+  rig.restart()
+  rig.send("amina", [create(-1, point()), change(-1, point(), point("a=1"))])
+  rig.finish()
+  expect rig.statuses() == [:queued, :uploaded, :uploaded]
+  expect rig.map.stored.size == 1 and rig.map.feature(501) == point("a=1")
+}
+
+test "only an edit that's still missing an earlier one is told to wait" {
+  var rig = Rig.new()
+  rig.uploader.receive([2, 1, 4].map(seq => sent("amina", seq, create(-seq, point()))))
+  rig.collect()
+  expect rig.receipts.map(receipt => (Int(receipt.seq), receipt.status)) == [(4, :waiting)]
+}
