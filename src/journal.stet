@@ -1,0 +1,28 @@
+// Keeps the history on disk. Its pages are never dropped, since a phone may resend an edit or use
+// one of its temporary numbers at any later time.
+import json
+import server/wal
+import ./history { History, Page }
+
+const log_name = "journal"
+
+pub unique type Journal { log: wal.BlockingLog }
+
+// Opens or creates the journal in a folder, and keeps other writers out until the program ends.
+pub fn open(folder: Path) -> (Journal, History) {
+  var past = History.new()
+  log = wal.open_blocking(folder, log_name, record => replay(edit past, record))
+  (Journal { log }, past)
+}
+
+fn replay(edit past: History, record: [u8]) -> Bool {
+  past.replay(json.decode_saved<Page>(record) catch _ { return false })
+  true
+}
+
+// Returns once the page would survive a power cut.
+pub fn Journal.save(edit self, page: Page) {
+  claim if succeeds and not page.records.is_empty() { wal.BlockingLog.append returned _ }
+
+  if not page.records.is_empty() { @log.append(json.encode(page)) }
+}
