@@ -37,19 +37,15 @@ fn plain(id: EditId, status: Status) -> Receipt { Receipt { phone: id.phone, seq
 // Says where an edit that's in the ledger has got to.
 pub fn receipt_for(known: Ledger, id: EditId) -> Receipt {
   missing_seq = known.first_missing(id.phone)
-  match known.outcomes.get(id) {
-    none if missing_seq < id.seq => Receipt { ..plain(id, :waiting), missing_seq }
-    none => plain(id, :queued)
-    some(:done(done)) => Receipt {
+  if missing_seq < id.seq { return Receipt { ..plain(id, :waiting), missing_seq } }
+  outcome = known.outcomes.get(id) else return plain(id, :queued)
+  match outcome {
+    :done(done) => Receipt {
       ..plain(id, status_of(done.effect)),
       temporary_id: temporary_target(known, id),
       id: done.id,
     }
-    some(:set_aside(why)) => Receipt {
-      ..plain(id, :set_aside),
-      reason: why.reason,
-      detail: why.detail,
-    }
+    :set_aside(why) => Receipt { ..plain(id, :set_aside), reason: why.reason, detail: why.detail }
   }
 }
 
