@@ -1,11 +1,14 @@
 // These tests run the real main against a fake map server, on a simulated network, disk and clock.
 import json { Json }
+import tasks
 import server/scenarios {
-  CommandResult, FakeResponse, PeerRequest, Peers, peer_address, run_command,
+  Behavior, CommandResult, FakeResponse, PeerRequest, Peers, becomes_true, checkpoint, peer_address,
+  power_loss, run_command, set_peer, set_peer_behavior, start_command, wait,
 }
 import ./drafts { Operation }
 import ./edits { Action }
 import ./fake_map { FakeMap }
+import ./receipts { Receipt }
 import ./samples { change, create, path, point }
 
 shared type Server { map: FakeMap = FakeMap {} }
@@ -90,5 +93,140 @@ test "a line that can't be saved is reported, and the others go on" {
     expect run.stdout.lines()[0]
       == `{"phone":"amina","seq":1,"status":"rejected","detail":"a different edit already has this number"}`
     expect Peers.map.stored.size == 3
+  })
+}
+
+fn receipts_in(output: Str) -> List<Receipt> {
+  // A kill can cut the last line short.
+  (whole_lines, rest) = output.cut_last('\n')
+  if rest is none { return [] }
+  whole_lines.lines().map(one => json.try_decode<Receipt>(one) else panic("a bad receipt"))
+}
+
+test "independent bundles are uploaded at once, up to the number of jobs" {
+  with_tool(() => {
+    set_peer_behavior("map", Behavior { path: "/bundles", delay: 10s })
+    since = checkpoint()
+    process = start_command("{upload_command} --jobs 3")
+    for seq in 1..=5 { process.type_text(line("amina", seq, create(-seq, point()))) }
+    process.close_input()
+    wait(5s)
+    expect since.outgoing_calls("POST").size == 3
+    expect process.wait_for_exit(20s) == 0 and Peers.map.stored.size == 6
+  })
+}
+
+test "receipts come while the input is open, and a line may arrive in pieces" {
+  with_tool(() => {
+    process = start_command(upload_command)
+    input = footpath("amina")
+    process.type_text(input[..input.size - 9])
+    expect becomes_true(2s, () => receipts_in(process.stdout()).size == 1)
+    wait(1m)
+    process.type_text(input[input.size - 9..])
+    expect becomes_true(2s, () => receipts_in(process.stdout()).size == 2)
+    process.close_input()
+    expect process.wait_for_exit(1s) == 0
+    expect Peers.map.feature(502) == path([501, 7], "by=amina")
+  })
+}
+
+test "a path that arrives before its point waits for it, even until another run" {
+  with_tool(() => {
+    [first, second] = footpath("amina").lines() else panic("a footpath has two edits")
+    early = run_command(upload_command, input: second)
+    expect early.exit_code == 0
+    expect early.stdout.lines() == [`{"phone":"amina","seq":2,"status":"waiting","missing_seq":1}`]
+    expect receipts_in(run_command(upload_command, input: first).stdout).map(receipt => receipt.id)
+      == [501, 502]
+  })
+}
+
+test "an outage is waited out while the input is open" {
+  with_tool(() => {
+    set_peer("map", :status(503))
+    process = start_command("{upload_command} --patience 5s")
+    process.type_text(footpath("amina"))
+    wait(10m)
+    set_peer("map", :ok)
+    expect becomes_true(1m, () => receipts_in(process.stdout()).size == 2)
+    process.close_input()
+    expect process.wait_for_exit(1s) == 0
+  })
+}
+
+test "when the server is down or refuses the token, the edits are kept for the next run" {
+  (status, exit_code) = each((503, 3), (401, 2))
+  with_tool(() => {
+    set_peer("map", :status(status))
+    expect run_command(upload_command, input: footpath("amina")).exit_code == exit_code
+    set_peer("map", :ok)
+    expect run_command(upload_command).exit_code == 0
+    expect Peers.map.feature(502) == path([501, 7], "by=amina")
+  })
+}
+
+test "a server that always says a bundle is stale doesn't keep the run going" {
+  with_tool(() => {
+    set_peer_behavior("map", Behavior { path: "/bundles", response: :status(412) })
+    run = run_command(upload_command, input: footpath("amina"))
+    expect run.exit_code == 3
+    expect receipts_in(run.stdout).map(receipt => receipt.status) == [:queued, :queued]
+  })
+}
+
+// Two phones use the same numbers, and rename the tap differently.
+fn busy_day() -> Text {
+  ["amina", "brian"]
+    .map(
+      phone => footpath(phone) + line(phone, 3, change(7, point("name=Tap"), point("name={phone}")))
+    )
+    .join("")
+}
+
+// Sends the day's edits again, and checks the map and every earlier receipt against the result.
+fn check_busy_day(earlier_output: Str) {
+  run = run_command(upload_command, input: busy_day())
+  expect run.exit_code == 0
+
+  // An edit that's settled before its resend is read gets the same receipt twice.
+  var finals = receipts_in(run.stdout)
+    .filter(receipt => receipt.status is not :queued)
+    .sorted_by(receipt => (receipt.phone[..], receipt.seq))
+  finals.dedup()
+  expect finals.size == 6 and Peers.map.stored.size == 5
+  expect receipts_in(earlier_output)
+    .all(receipt => receipt.status is :queued or finals.has(receipt))
+  for own in finals.chunks(3) {
+    (point_id, path_id) = (own[0].id else panic("no point"), own[1].id else panic("no path"))
+    expect Peers.map.feature(point_id) == point("by={own[0].phone}")
+    expect Peers.map.feature(path_id) == path([point_id, 7], "by={own[0].phone}")
+
+    has_won = Peers.map.feature(7) == point("name={own[0].phone}")
+    expect own[2].status == if has_won { :uploaded } else { :set_aside }
+  }
+
+  expect Peers.map.stored[7].version == 2
+}
+
+test "whatever fails, each feature is created once and each receipt holds" {
+  set_time_limit(120s)
+  with_tool(() => {
+    run = simulate(() => run_command("{upload_command} --bundle-size 3", input: busy_day()))
+    power_loss()
+    check_busy_day(run.stdout)
+  })
+}
+
+test "two runs that start at once, on a flaky server, create each feature once" {
+  set_time_limit(120s)
+  with_tool(() => {
+    set_peer("map", :flaky(30))
+    runs = simulate(
+      only: [],
+      () => tasks.map_index(2, _ => run_command(upload_command, input: busy_day())),
+    )
+    set_peer("map", :ok)
+    check_busy_day(runs.map(run => run.stdout).join(""))
   })
 }
