@@ -1,5 +1,6 @@
 // Keeps the history on disk. Its pages are never dropped, since a phone may resend an edit or use
 // one of its temporary numbers at any later time.
+import backoff
 import json
 import server/wal
 import ./history { History, Page }
@@ -13,6 +14,16 @@ pub fn open(folder: Path) -> (Journal, History) {
   var past = History.new()
   log = wal.open_blocking(folder, log_name, record => replay(edit past, record))
   (Journal { log }, past)
+}
+
+// Reads the journal without opening it to write, so it works while an upload is running.
+pub fn read_history(folder: Path) -> History {
+  // It's busy if an upload starts just then, since that rewrites the log.
+  backoff.retry(should_retry: e => e.cause is :busy, attempt: () => {
+    var past = History.new()
+    wal.read(folder, log_name, record => replay(edit past, record))
+    past
+  })
 }
 
 fn replay(edit past: History, record: [u8]) -> Bool {

@@ -4,9 +4,11 @@
 import cli
 import error
 import io
+import json
 import uuid
 import ./journal
 import ./map_server
+import ./review
 import ./schedule { BundleSize }
 import ./uploader { Jobs, Settings, Uploader }
 import ./worker
@@ -19,6 +21,7 @@ data Options {
 
 type Command =
   | upload(Upload)  // upload the edits on standard input, and print their receipts
+  | review          // print the edits that were set aside
 
 data Upload {
   bundle_size: BundleSize = 100,  // the most edits in one bundle
@@ -71,9 +74,24 @@ fn upload(folder: Path, options: Upload) -> u8 {
   }
 }
 
+fn print_review(folder: Path) -> u8 {
+  past = journal.read_history(folder) catch e {
+    return report(:io_failed, "can't read the journal: {e}")
+  }
+
+  io.with_stdout(add => {
+    for item in review.items(past.known) { add("{json.encode(item)}\n") }
+  }) catch e {
+    return report(:io_failed, "can't print the list: {e}")
+  }
+
+  Exit.success.code
+}
+
 fn main() -> u8 {
   options = cli.read<Options>("map-uploader") catch e { return cli.report(e) }
   match options.command {
     :upload(chosen) => upload(options.state.path(), chosen)
+    :review => print_review(options.state.path())
   }
 }

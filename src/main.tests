@@ -230,3 +230,34 @@ test "two runs that start at once, on a flaky server, create each feature once" 
     check_busy_day(runs.map(run => run.stdout).join(""))
   })
 }
+
+test "a reviewer sees both sides of each conflict, even while an upload is running" {
+  with_tool(() => {
+    expect run_command("--state state review").exit_code == 4
+
+    process = start_command(upload_command)
+    process.type_text(
+      footpath("amina") + line("amina", 3, change(-2, path([-1, 7]), path([-1, 7], "by=me")))
+    )
+    wait(2s)
+    process.type_text(
+      `{"phone":"amina","seq":4,"op":"create","id":1,"after":{"shape":{"path":[1,2]}}}` + "\n"
+    )
+    wait(2s)
+
+    run = run_command("--state state review")
+    expect run.exit_code == 0
+    expect run.stdout.lines() == [
+      `{"phone":"amina","seq":3,"reason":"conflict","detail":"someone else changed the tag \"by\"",`
+        + `"edit":{"op":"change","id":-2,"before":{"shape":{"path":[-1,7]},"tags":{}},`
+        + `"after":{"shape":{"path":[-1,7]},"tags":{"by":"me"}}},`
+        + `"real_ids":[{"temporary_id":-2,"id":502},{"temporary_id":-1,"id":501}],`
+        + `"on_map":{"shape":{"path":[501,7]},"tags":{"by":"amina"}}}`,
+      `{"phone":"amina","seq":4,"reason":"unreadable","detail":"a new feature needs a negative id",`
+        + `"line":"{\"phone\":\"amina\",\"seq\":4,\"op\":\"create\",\"id\":1,`
+        + `\"after\":{\"shape\":{\"path\":[1,2]}}}","real_ids":[]}`,
+    ]
+    process.close_input()
+    expect process.wait_for_exit(1s) == 0
+  })
+}
