@@ -166,6 +166,16 @@ test "when the server is down or refuses the token, the edits are kept for the n
   })
 }
 
+test "patience starts again each time an edit is settled" {
+  with_tool(() => {
+    set_peer_behavior("map", Behavior { path: "/bundles", delay: 10s })
+    expect run_command(
+      "{upload_command} --bundle-size 1 --patience 15s",
+      input: footpath("amina"),
+    ).exit_code == 0
+  })
+}
+
 test "a server that always says a bundle is stale doesn't keep the run going" {
   with_tool(() => {
     set_peer_behavior("map", Behavior { path: "/bundles", response: :status(412) })

@@ -49,13 +49,17 @@ pub fn run(
 }
 
 fn coordinate(edit work: Uploader, edit log: Journal, patience: Duration) -> Summary {
-  var rejected = 0, give_up_at: MonotonicTime? = none
+  // Only time spent waiting for news counts, since a slow disk or reader isn't the server's fault.
+  var rejected = 0, has_input_ended = false, waited = 0s
   loop {
     rejected += carry_out(edit work, edit log)
-    if give_up_at is not none and work.is_idle() { break }
+    if has_input_ended and work.is_idle() { break }
 
-    time_left = if give_up_at is some(deadline) { deadline - Clock.monotonic() } else { forever }
+    began = Clock.monotonic()
+    time_left = if has_input_ended { patience - waited } else { forever }
     :ok(all_news) = tasks.limit_waits(time_left, () => queue.pop_many(inbox, inbox_size)) else break
+    if has_input_ended { waited += Clock.monotonic() - began }
+
     settled_before = work.past.known.outcomes.size
     for news in all_news {
       match news {
@@ -63,15 +67,13 @@ fn coordinate(edit work: Uploader, edit log: Journal, patience: Duration) -> Sum
           work.receive(batch.edits)
           rejected += batch.bad_lines
         }
-        :end_of_input => give_up_at = Clock.monotonic() + patience
+        :end_of_input => has_input_ended = true
         :replied(reply) => work.hear(reply)
         :failed(failure) => fail failure
       }
     }
 
-    if give_up_at is not none and work.past.known.outcomes.size > settled_before {
-      give_up_at = Clock.monotonic() + patience
-    }
+    if work.past.known.outcomes.size > settled_before { waited = 0s }
   }
 
   queued = work.past.unsettled()

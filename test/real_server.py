@@ -1,6 +1,6 @@
 #!/usr/bin/env python3
-"""Runs the built program against the demo's map server: the demo itself, and then a large day of
-mapping during which the program is killed. An argument sets the number of phones."""
+"""Runs the built program against the demo's map server: the demo itself, a large day of mapping
+during which the program is killed, and a slow reader. An argument sets the number of phones."""
 import json
 import os
 import subprocess
@@ -18,9 +18,9 @@ server.handle_error = lambda *_: None  # A killed program leaves requests half s
 os.environ.update(MAP_URL=f"http://127.0.0.1:{os.environ['PORT']}", MAP_TOKEN="secret")
 
 
-def start(state, command, edits=os.devnull):
+def start(state, command, edits=os.devnull, *options):
     with open(edits) as source:
-        arguments = [os.environ["PROGRAM"], "--state", state, command]
+        arguments = [os.environ["PROGRAM"], "--state", state, command, *options]
         return subprocess.Popen(arguments, stdin=source, stdout=subprocess.PIPE)
 
 
@@ -40,10 +40,10 @@ def check_demo():
     assert [(item["phone"], item["seq"]) for item in run("demo", "review")] == [("brian", 2)]
 
 
-def draw_day():
+def draw_day(phones):
     """Each phone draws one path of 2,000 points and 100 short ones, with the same numbers."""
     edits = []
-    for phone in range(PHONES):
+    for phone in range(phones):
         seq = 0
         for length in [2000] + [9] * 100:
             shapes = [{"point": {"lat": -1.3, "lon": 36.8}}] * length
@@ -55,10 +55,14 @@ def draw_day():
     return edits
 
 
+def write_edits(name, edits):
+    Path(name).write_text("".join(json.dumps(edit) + "\n" for edit in edits))
+
+
 def check_large_day():
     server.map = map_server.Map()
-    edits = draw_day()
-    Path("day").write_text("".join(json.dumps(edit) + "\n" for edit in edits))
+    edits = draw_day(PHONES)
+    write_edits("day", edits)
 
     for share in [0.2, 0.4, 0.6]:
         process = start("large", "upload", "day")
@@ -80,5 +84,18 @@ def check_large_day():
         assert map_server.points_of(feature) == expected
 
 
+def check_slow_reader():
+    """Time that's spent waiting to print isn't the server's fault, and doesn't use up patience."""
+    server.map = map_server.Map()
+
+    # These are few enough to be read before the first receipt, and their receipts fill a pipe.
+    write_edits("one_phone", draw_day(1))
+    process = start("slow", "upload", "one_phone", "--patience", "4s")
+    time.sleep(6)
+    process.communicate()
+    assert process.returncode == 0
+
+
 check_demo()
 check_large_day()
+check_slow_reader()
