@@ -8,6 +8,8 @@
   Whatever carries them to and from the phones has to check that a phone is who it says it is.
 - **Are two changes to one path's points compatible?** Here they aren't, unless they're the same
   change, since a spliced line could be one that neither mapper walked.
+- **How does a review end?** Here a reviewer sends a new edit, as any phone would. Nothing marks the
+  old one as dealt with, so the review list only grows, oldest first.
 
 ## Rules that must always hold
 1. A path is never uploaded before its points exist or are in the same bundle.
@@ -15,5 +17,25 @@
 3. A resent edit never creates a second feature, whatever crashed or was lost in between.
 4. Conflicting values are never silently overwritten.
 5. Only the edits that are caught up in a conflict are set aside. The rest reach the map.
-6. An edit that has a receipt is never lost, and a final receipt never changes.
+6. An edit that a receipt says is saved is never lost, and a final receipt never changes.
 7. No bundle is over the size limit, and bundles that are uploaded at once share no feature.
+
+## Other rules
+- An edit is applied or set aside whole. A later edit to the same feature is judged by itself.
+- An edit that uses a new feature is set aside if the edit that creates it was. The new points of a
+  path that's set aside are still uploaded, for the reviewer to use.
+- Changing a deleted feature, deleting a changed one, and drawing through a deleted point are
+  conflicts. Deleting a deleted feature isn't.
+- If the server refuses a bundle, it's halved until one edit is refused alone, and that one is set
+  aside.
+- An edit that has a phone and a number but is otherwise invalid is set aside, and uses up its number.
+  A line without them gets no receipt, and is reported on standard error.
+- A temporary number is for life. If a phone creates a second feature with it, that edit and each later
+  one that uses the number are set aside. So a phone that loses its data has to take a new name.
+- Where two phones conflict, the one that's uploaded first wins.
+- Edits that arrive within half a second are scheduled together. Unconnected ones never share a bundle.
+- An upload that was in doubt is resent as it was, even if `--bundle-size` has since been lowered.
+- While the input is open, a failing server is retried without end.
+- One `upload` runs on a state folder at a time, and `review` may run beside it.
+- Nothing is ever dropped from the journal, and a run holds it all in memory: about 500 bytes on disk
+  and 800 in memory for each edit.
