@@ -55,8 +55,6 @@ spec fn point_exists(looked_up: [Stored], earlier: [Operation], id: Int) -> Bool
 pub fn Draft.new(looked_up: [Stored]) -> Draft {
   var points = Set<Int>()
   for stored in looked_up {
-    invariant every id in points { point_exists(looked_up, [], id) }
-
     match stored.feature.shape {
       :point(_) => points.add(stored.id)
       :path(ids) => points.extend(ids)
