@@ -86,7 +86,7 @@ fn Day.happen(edit self, event: Event) {
     }
     :answer(pick) => if not @rig.calls.is_empty() { @rig.step(pick % @rig.calls.size) }
     :crash => {
-      if not @rig.calls.is_empty() { _ = @rig.serve() }
+      if not @rig.calls.is_empty() { @rig.serve() }
       @rig.restart()
     }
   }

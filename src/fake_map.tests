@@ -28,7 +28,7 @@ pub fn FakeMap.upload(edit self, key: Str, operations: [Operation]) -> Answer {
 
   var trial = copy self, new_ids = List<Int>()
   for operation in operations {
-    trial.apply(operation, edit new_ids) catch refusal {
+    trial.apply(operation, edit new_ids, @deleted) catch refusal {
       @answers[key] = refusal
       return refusal
     }
@@ -44,18 +44,18 @@ fn real(id: Int, new_ids: [Int]) -> Int {
   if id < 0 { new_ids[-id - 1] } else { id }
 }
 
-fn FakeMap.apply(edit self, operation: Operation, edit new_ids: List<Int>) {
+fn FakeMap.apply(edit self, operation: Operation, edit new_ids: List<Int>, gone: Set<Int>) {
   match operation {
     :create(creation) => {
       expect creation.id == -new_ids.size - 1
       @last_id += 1
-      @write(@last_id, creation.feature, new_ids)
+      @write(@last_id, creation.feature, new_ids, gone)
       new_ids.push(@last_id)
     }
     :update(update) => {
       id = real(update.id, new_ids)
       if @stored.get(id)?.version != update.version { fail Answer.stale }
-      @write(id, update.feature, new_ids)
+      @write(id, update.feature, new_ids, gone)
     }
     :delete(removal) => {
       id = real(removal.id, new_ids)
@@ -67,10 +67,11 @@ fn FakeMap.apply(edit self, operation: Operation, edit new_ids: List<Int>) {
   }
 }
 
-fn FakeMap.write(edit self, id: Int, sent: Feature, new_ids: [Int]) {
+// `gone` is what was deleted before this bundle, which the uploader may not have known.
+fn FakeMap.write(edit self, id: Int, sent: Feature, new_ids: [Int], gone: Set<Int>) {
   feature = sent.renumbered(point => real(point, new_ids))
   for point in feature.points() {
-    if @deleted.has(point) { fail Answer.stale }
+    if gone.has(point) { fail Answer.stale }
     expect @feature(point) is some(found) and found.is_point()
   }
 

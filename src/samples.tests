@@ -31,3 +31,12 @@ pub fn change(id: Int, before: Feature, after: Feature) -> Action {
 pub fn sent(phone: Str, seq: Int, action: Action) -> Edit {
   Edit { id: EditId { phone, seq }, content: :readable(action) }
 }
+
+// Returns every number in an action. The tests don't use `Action.ids`, since they check what does.
+pub fn numbers_in(action: Action) -> List<Int> {
+  match action {
+    :create(Create { id, after }) => [id] + after.points()
+    :change(Change { id, before, after }) => [id] + before.points() + after.points()
+    :delete(Delete { id, before }) => [id] + before.points()
+  }
+}

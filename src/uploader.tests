@@ -52,7 +52,7 @@ test "an upload whose reply was lost in a crash isn't made twice" {
   var rig = Rig.new()
   rig.send("amina", [create(-1, point())])
   rig.step()
-  _ = rig.serve()
+  rig.serve()
   rig.restart()
   rig.send("amina", [create(-1, point()), change(-1, point(), point("a=1"))])
   rig.finish()
@@ -65,4 +65,31 @@ test "only an edit that's still missing an earlier one is told to wait" {
   rig.uploader.receive([2, 1, 4].map(seq => sent("amina", seq, create(-seq, point()))))
   rig.collect()
   expect rig.receipts.map(receipt => (Int(receipt.seq), receipt.status)) == [(4, :waiting)]
+}
+
+test "an edit that comes after a receipt doesn't overtake one that came before it" {
+  var rig = Rig.new(bundle_size: 1)
+  rig.send("amina", [create(-1, point()), change(-1, point(), point("a=1"))])
+  for _ in 0..2 { rig.step() }
+  number = each(-1, rig.real_id("amina", -1))
+  rig.uploader.receive([sent("amina", 3, change(number, point("a=1"), point("a=2")))])
+  rig.collect()
+  expect rig.calls.size == 1
+  rig.finish()
+  expect rig.statuses() == [:uploaded, :uploaded, :uploaded]
+  expect rig.map.feature(501) == point("a=2")
+}
+
+test "an edit that needs no operation isn't blamed for a refusal" {
+  var rig = Rig.new()
+  rig.map.put(7, point("a=1"))
+  rig.send("amina", [
+    change(7, point(), point("a=1")),
+    change(7, point("a=1"), point("a=1 banned=yes")),
+    change(7, point(), point("a=2")),
+  ])
+  rig.finish()
+  expect rig.statuses() == [:unchanged, :set_aside, :set_aside]
+  expect rig.receipts.sorted_by(receipt => receipt.seq).map(receipt => receipt.reason)
+    == [none, :refused, :conflict]
 }
