@@ -74,10 +74,8 @@ fn Day.happen(edit self, event: Event) {
     }
     :rename(who, pick) => @mapper(who).rename(pick)
     :erase(who, pick) => @mapper(who).erase(pick)
-    :send_one(who, pick) => if @mapper(who).edits.get(pick) is some(one) {
-      @rig.uploader.receive([one])
-    }
-    :send_all(who) => @rig.uploader.receive(@mapper(who).edits)
+    :send_one(who, pick) => if @mapper(who).edits.get(pick) is some(one) { @rig.receive([one]) }
+    :send_all(who) => @rig.receive(@mapper(who).edits)
     :stranger_renames(is_first) => {
       id = if is_first { 1 } else { 2 }
       mark = "<stranger{@strangers_marks.size}>"
@@ -90,8 +88,6 @@ fn Day.happen(edit self, event: Event) {
       @rig.restart()
     }
   }
-
-  @rig.collect()
 }
 
 fn Day.has_mark(self, mark: Str) -> Bool {

@@ -1,21 +1,24 @@
 // An uploader and a map, with the calls between them held until the test lets each one through.
-// After each step, the rig checks the rules that have to hold at every moment.
+// After each step, the rig checks the rules that have to hold at every moment, and has a referee
+// check each upload and each final receipt.
 import ./calls { Answer, Call, Reply }
-import ./edits { Action, EditId }
+import ./edits { Action, Edit, EditId }
 import ./fake_map { FakeMap }
 import ./history { History, Page }
 import ./receipts { Receipt, Status }
+import ./referees { Referee }
 import ./samples { numbers_in, sent }
 import ./schedule { BundleSize }
 import ./uploader { Jobs, Settings, Uploader }
 
 // A call that the map has carried out, and whose reply is still on its way.
-pub data Served { call: Call, answer: Answer }
+pub data Served { call: Call, answer: Answer, map: FakeMap }
 
 pub data Rig {
   settings: Settings,
   uploader: Uploader,
   map: FakeMap = FakeMap {},
+  referee: Referee = Referee.new(),
   pages: List<Page> = [],
   receipts: List<Receipt> = [],
   finals: Map<EditId, Receipt> = Map(),
@@ -32,7 +35,11 @@ pub fn Rig.collect(edit self) {
   output = @uploader.take_output()
   @pages.push(output.page)
   for receipt in output.receipts { @note_receipt(receipt) }
-  @calls.extend(output.calls)
+  for call in output.calls {
+    if call.request is :upload(upload) { @referee.note_upload(upload.key) }
+    @calls.push(call)
+  }
+
   @check_calls()
 }
 
@@ -43,6 +50,7 @@ fn Rig.note_receipt(edit self, receipt: Receipt) {
   if @finals.get(id) is some(final) {
     expect receipt == final
   } else if receipt.status is not :queued | :waiting {
+    @referee.check_final(id, receipt)
     @finals[id] = receipt
   }
 }
@@ -79,24 +87,35 @@ fn Rig.features_named(self, id: EditId) -> List<Text> {
   })
 }
 
-pub fn Rig.send(edit self, phone: Str, actions: [Action]) {
-  @uploader.receive(List.filled_by(actions.size, at => sent(phone, at + 1, actions[at])))
+pub fn Rig.receive(edit self, batch: [Edit]) {
+  for made in batch { @referee.note_edit(made) }
+  @uploader.receive(batch)
   @collect()
+}
+
+pub fn Rig.send(edit self, phone: Str, actions: [Action]) {
+  @receive(List.filled_by(actions.size, at => sent(phone, at + 1, actions[at])))
 }
 
 // Has the map carry out a call, and holds its reply back.
 pub fn Rig.serve(edit self, at: Size = 0) {
   call = @calls.remove(at)
+  was = copy @map
   answer = match call.request {
     :look_up(ids, _) => Answer.found(@map.look_up(ids))
     :upload(upload) => @map.upload(upload.key, upload.plan.operations)
   }
 
-  @served.push(Served { call, answer })
+  if call.request is :upload(upload) and not was.answers.has(upload.key) {
+    @referee.check_upload(upload, answer, was, @map)
+  }
+
+  @served.push(Served { call, answer, map: was })
 }
 
 pub fn Rig.deliver(edit self, at: Size = 0) {
   served = @served.remove(at)
+  if served.answer is :found(_) { @referee.note_lookup(served.map) }
   @uploader.hear(Reply { bundle: served.call.bundle, answer: served.answer })
   @collect()
 }

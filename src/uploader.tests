@@ -62,8 +62,7 @@ test "an upload whose reply was lost in a crash isn't made twice" {
 
 test "only an edit that's still missing an earlier one is told to wait" {
   var rig = Rig.new()
-  rig.uploader.receive([2, 1, 4].map(seq => sent("amina", seq, create(-seq, point()))))
-  rig.collect()
+  rig.receive([2, 1, 4].map(seq => sent("amina", seq, create(-seq, point()))))
   expect rig.receipts.map(receipt => (Int(receipt.seq), receipt.status)) == [(4, :waiting)]
 }
 
@@ -72,8 +71,7 @@ test "an edit that comes after a receipt doesn't overtake one that came before i
   rig.send("amina", [create(-1, point()), change(-1, point(), point("a=1"))])
   for _ in 0..2 { rig.step() }
   number = each(-1, rig.real_id("amina", -1))
-  rig.uploader.receive([sent("amina", 3, change(number, point("a=1"), point("a=2")))])
-  rig.collect()
+  rig.receive([sent("amina", 3, change(number, point("a=1"), point("a=2")))])
   expect rig.calls.size == 1
   rig.finish()
   expect rig.statuses() == [:uploaded, :uploaded, :uploaded]
