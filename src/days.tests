@@ -1,7 +1,9 @@
-// Random days of mapping.
+// Random days of mapping. On a calm day, mappers only rename what they share, and the map has to
+// end up as their phones show it. On a rough day anything can happen, and the referee judges each
+// edit.
 import random
 import ./edits { Action, Edit }
-import ./features { Feature }
+import ./features { Feature, Position }
 import ./rigs { Rig }
 import ./samples { change, create, delete, path, point, sent }
 
@@ -17,6 +19,8 @@ type Event =
   | send_all(Bool)
   | stranger_renames(Bool)
   | answer(Pick)
+  | serve(Pick)
+  | deliver(Pick)
   | crash
 
 // Everyone starts with the real points 1 and 2. `map` is the model: what the phone shows.
@@ -79,10 +83,13 @@ fn Day.happen(edit self, event: Event) {
     :stranger_renames(is_first) => {
       id = if is_first { 1 } else { 2 }
       mark = "<stranger{@strangers_marks.size}>"
-      @rig.map.put(id, renamed(@rig.map.stored[id].feature, mark))
+      feature = @rig.map.feature(id) else return
+      @rig.map.put(id, renamed(feature, mark))
       @strangers_marks.push(mark)
     }
     :answer(pick) => if not @rig.calls.is_empty() { @rig.step(pick % @rig.calls.size) }
+    :serve(pick) => if not @rig.calls.is_empty() { @rig.serve(pick % @rig.calls.size) }
+    :deliver(pick) => if not @rig.served.is_empty() { @rig.deliver(pick % @rig.served.size) }
     :crash => {
       if not @rig.calls.is_empty() { @rig.serve() }
       @rig.restart()
@@ -116,16 +123,25 @@ fn Day.check(self, mapper: Mapper) {
   }
 }
 
-fn check_day(events: [Event], bundle_size: Limit, jobs: Limit) {
+fn Day.new(bundle_size: Limit, jobs: Limit) -> Day {
   var day = Day {
     rig: Rig.new(bundle_size, jobs),
     mappers: [Mapper { phone: "amina" }, Mapper { phone: "brian" }],
   }
 
   for id in [1, 2] { day.rig.map.put(id, point()) }
+  day
+}
+
+fn Day.finish(edit self) {
+  for who in [true, false] { @happen(:send_all(who)) }
+  @rig.finish()
+}
+
+fn check_day(events: [Event], bundle_size: Limit, jobs: Limit) {
+  var day = Day.new(bundle_size, jobs)
   for event in events { day.happen(event) }
-  for who in [true, false] { day.happen(:send_all(who)) }
-  day.rig.finish()
+  day.finish()
 
   for mapper in day.mappers { day.check(mapper) }
   expect day.rig.map.stored.size == 2 + day.mappers.sum(mapper => mapper.map.size - 2)
@@ -141,27 +157,184 @@ test "whatever is resent or crashes, the map ends up as the phones show it" (
   check_day(events, bundle_size, jobs)
 }
 
+fn random_event(edit rng: random.Rng) -> Event {
+  (who, a, b) = (rng.below(2) == 0, Pick(rng.below(6)), Pick(rng.below(6)))
+  choices: List<Event> = [
+    :draw_point(who),
+    :draw_path(who, a, b),
+    :rename(who, a),
+    :erase(who, a),
+    :send_one(who, a),
+    :send_all(who),
+    :stranger_renames(who),
+    :answer(a),
+    :answer(a),
+    :answer(b),
+    :answer(b),
+    :serve(a),
+    :deliver(a),
+    :crash,
+  ]
+  choices[rng.below(choices.size)]
+}
+
 // Generated lists are short, so this one makes a long day from a seed.
 test "and so it does after a long day" (seed: u32, bundle_size: Limit, jobs: Limit) {
-  var rng = random.new(seed), events = List<Event>()
-  for _ in 0..80 {
-    (who, a, b) = (rng.below(2) == 0, Pick(rng.below(6)), Pick(rng.below(6)))
-    choices: List<Event> = [
-      :draw_point(who),
-      :draw_path(who, a, b),
-      :rename(who, a),
-      :erase(who, a),
-      :send_one(who, a),
-      :send_all(who),
-      :stranger_renames(who),
-      :answer(a),
-      :answer(a),
-      :answer(b),
-      :answer(b),
-      :crash,
-    ]
-    events.push(choices[rng.below(choices.size)])
+  var rng = random.new(seed)
+  check_day(List.filled_by(95, _ => random_event(edit rng)), bundle_size, jobs)
+}
+
+// ## Rough days
+
+// There are few values to choose from, so that people often make the same change or clashing ones.
+type Alteration =
+  | reshape(Pick, Pick)  // moves a point, or sends a path through other points
+  | tag(Bool, Bool)
+  | untag(Bool)
+  | spoil  // adds a tag that the server refuses
+  | remove
+
+type RoughEvent =
+  | calm(Event)
+  | mapper_alters(Bool, Pick, Alteration)
+  | stranger_alters(Pick, Alteration)
+  | draw_spoiled(Bool)
+
+fn key_of(is_first: Bool) -> Str {
+  if is_first { "fee" } else { "surface" }
+}
+
+// Returns none if the feature is removed. `points` are those that a path may go through.
+fn altered(take feature: Feature, alteration: Alteration, points: [Int]) -> Feature? {
+  match alteration {
+    :reshape(a, b) => feature.shape = if feature.is_point() {
+      :point(Position { lat: if a < 3 { -1.31 } else { -1.32 }, lon: 36.78 })
+    } else {
+      :path([feature.points()[0], points[a % points.size], points[b % points.size]])
+    }
+    :tag(key, value) => feature.tags[key_of(key)] = "{value}"
+    :untag(key) => _ = feature.tags.swap_remove(key_of(key))
+    :spoil => feature.tags["banned"] = "yes"
+    :remove => return none
   }
 
-  check_day(events, bundle_size, jobs)
+  feature
+}
+
+// A phone keeps showing the points 1 and 2 whatever it has sent, so there's always one to pick.
+fn Mapper.alter(edit self, pick: Pick, alteration: Alteration) {
+  id = @pick(pick, _ => true)
+  before = copy @map[id]
+  if altered(before, alteration, @map.keys().filter(one => @map[one].is_point())) is some(after) {
+    @log(change(id, before, after))
+    if alteration is not :spoil { @map[id] = after }
+  } else {
+    @log(delete(id, before))
+    if id is not 1 | 2 { _ = @map.swap_remove(id) }
+  }
+}
+
+fn Day.stranger_alters(edit self, pick: Pick, alteration: Alteration) {
+  edit map = @rig.map
+  ids = map.stored.keys()
+  if ids.is_empty() or alteration is :spoil { return }
+  id = ids[pick % ids.size]
+  points = ids.filter(one => map.stored[one].feature.is_point())
+  if altered(map.stored[id].feature, alteration, points) is some(after) {
+    map.put(id, after)
+  } else if not map.is_in_use(id) {
+    map.remove(id)
+  }
+}
+
+// Everyone also starts with the point 3, and the path 4 through it.
+fn play_rough_day(events: [RoughEvent], bundle_size: Limit, jobs: Limit) -> Day {
+  var day = Day.new(bundle_size, jobs)
+  for (id, feature) in [(3, point()), (4, path([2, 3]))] {
+    day.rig.map.put(id, feature)
+    for edit mapper in day.mappers { mapper.map[id] = feature }
+  }
+
+  for event in events {
+    match event {
+      :calm(calm) => day.happen(calm)
+      :mapper_alters(who, pick, alteration) => day.mapper(who).alter(pick, alteration)
+      :stranger_alters(pick, alteration) => day.stranger_alters(pick, alteration)
+      :draw_spoiled(who) => day.mapper(who).draw(point("banned=yes"))
+    }
+  }
+
+  day.finish()
+  for mapper in day.mappers { expect mapper.edits.all(made => day.rig.finals.has(made.id)) }
+  day
+}
+
+fn random_rough_event(edit rng: random.Rng) -> RoughEvent {
+  (who, pick) = (rng.below(2) == 0, Pick(rng.below(6)))
+  (a, b) = (Pick(rng.below(6)), Pick(rng.below(6)))
+  alterations: List<Alteration> = [
+    :reshape(a, b),
+    :reshape(b, a),
+    :tag(a < 3, b < 3),
+    :untag(a < 3),
+    :spoil,
+    :remove,
+  ]
+  alteration = alterations[rng.below(alterations.size)]
+  match rng.below(20) {
+    0..=3 => :mapper_alters(who, pick, alteration)
+    4..=5 => :stranger_alters(pick, alteration)
+    6 if a < 2 => :draw_spoiled(who)
+    else => :calm(random_event(edit rng))
+  }
+}
+
+fn play_long_rough_day(seed: u32, bundle_size: Limit, jobs: Limit) -> Day {
+  var rng = random.new(seed)
+  play_rough_day(List.filled_by(120, _ => random_rough_event(edit rng)), bundle_size, jobs)
+}
+
+test "on a rough day, each edit ends as the referee says" (
+  events: List<RoughEvent>,
+  bundle_size: Limit,
+  jobs: Limit,
+) {
+  _ = play_rough_day(events, bundle_size, jobs)
+}
+
+test "and so it does on a long rough day" (seed: u32, bundle_size: Limit, jobs: Limit) {
+  _ = play_long_rough_day(seed, bundle_size, jobs)
+}
+
+fn kind_of(action: Action) -> Str {
+  match action {
+    :create(_) => "create"
+    :change(change) if change.before.shape == change.after.shape => "tag"
+    :change(change) => if change.after.is_point() { "move" } else { "reshape" }
+    :delete(_) => "delete"
+  }
+}
+
+// The seeds are fixed, so even a quick run of the tests plays all of these days.
+test "between them, rough days end each kind of edit in every way" {
+  set_time_limit(120s)
+  var seen = Set<Text>()
+  for seed in 0..60 {
+    day = play_long_rough_day(u32(seed), Limit(1 + seed % 4), Limit(1 + seed % 3))
+    for made in day.mappers.flat_map(mapper => mapper.edits) {
+      :readable(action) = made.content else panic("a mapper's edits can be read")
+      receipt = day.rig.finals[made.id]
+      seen.add("{kind_of(action)} {receipt.reason?.name else receipt.status.name}")
+    }
+  }
+
+  for (kind, endings) in [
+    ("create", "uploaded conflict depends refused"),
+    ("tag", "uploaded merged unchanged conflict depends refused"),
+    ("move", "uploaded merged unchanged conflict depends"),
+    ("reshape", "uploaded merged conflict depends"),
+    ("delete", "uploaded unchanged conflict depends refused"),
+  ] {
+    expect endings.words().filter(ending => not seen.has("{kind} {ending}")) == []
+  }
 }

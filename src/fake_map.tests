@@ -17,6 +17,15 @@ pub fn FakeMap.put(edit self, id: Int, feature: Feature) {
   @stored[id] = Stored { id, version, feature }
 }
 
+pub fn FakeMap.remove(edit self, id: Int) {
+  _ = @stored.swap_remove(id)
+  @deleted.add(id)
+}
+
+pub fn FakeMap.is_in_use(self, id: Int) -> Bool {
+  @stored.any((_, other) => other.feature.points().has(id))
+}
+
 pub fn FakeMap.feature(self, id: Int) -> Feature? { @stored.get(id)?.feature }
 
 pub fn FakeMap.look_up(self, ids: [Int]) -> List<Stored> {
@@ -60,9 +69,8 @@ fn FakeMap.apply(edit self, operation: Operation, edit new_ids: List<Int>, gone:
     :delete(removal) => {
       id = real(removal.id, new_ids)
       if @stored.get(id)?.version != removal.version { fail Answer.stale }
-      if @stored.any((_, other) => other.feature.points().has(id)) { fail Answer.refused("in use") }
-      _ = @stored.swap_remove(id)
-      @deleted.add(id)
+      if @is_in_use(id) { fail Answer.refused("in use") }
+      @remove(id)
     }
   }
 }
