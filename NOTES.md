@@ -28,6 +28,8 @@
   conflicts. Deleting a deleted feature isn't.
 - If the server refuses a bundle, it's halved until one edit is refused alone, and that one is set
   aside.
+- If a phone edits a new feature that it found on the map before the reply to its upload arrived, the
+  rest of that upload's bundle waits for the phone's.
 - An edit that has a phone and a number but is otherwise invalid is set aside, and uses up its number.
   A line without them gets no receipt, and is reported on standard error.
 - A temporary number is for life. If a phone creates a second feature with it, that edit and each later

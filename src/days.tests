@@ -199,6 +199,7 @@ type RoughEvent =
   | mapper_alters(Bool, Pick, Alteration)
   | stranger_alters(Pick, Alteration)
   | draw_spoiled(Bool)
+  | tag_newest(Bool)
 
 fn key_of(is_first: Bool) -> Str {
   if is_first { "fee" } else { "surface" }
@@ -247,6 +248,16 @@ fn Day.stranger_alters(edit self, pick: Pick, alteration: Alteration) {
   }
 }
 
+// The phone downloads the newest feature, whose upload may not have had its reply yet, and tags it.
+fn Day.tag_newest(edit self, who: Bool) {
+  id = @rig.map.last_id
+  feature = @rig.map.feature(id) else return
+  edit mapper = @mapper(who)
+  mapper.map[id] = renamed(feature, mapper.next_mark())
+  mapper.log(change(id, feature, mapper.map[id]))
+  @happen(:send_all(who))
+}
+
 // Everyone also starts with the point 3, and the path 4 through it.
 fn play_rough_day(events: [RoughEvent], bundle_size: Limit, jobs: Limit) -> Day {
   var day = Day.new(bundle_size, jobs)
@@ -261,6 +272,7 @@ fn play_rough_day(events: [RoughEvent], bundle_size: Limit, jobs: Limit) -> Day 
       :mapper_alters(who, pick, alteration) => day.mapper(who).alter(pick, alteration)
       :stranger_alters(pick, alteration) => day.stranger_alters(pick, alteration)
       :draw_spoiled(who) => day.mapper(who).draw(point("banned=yes"))
+      :tag_newest(who) => day.tag_newest(who)
     }
   }
 
@@ -285,6 +297,7 @@ fn random_rough_event(edit rng: random.Rng) -> RoughEvent {
     0..=3 => :mapper_alters(who, pick, alteration)
     4..=5 => :stranger_alters(pick, alteration)
     6 if a < 2 => :draw_spoiled(who)
+    7 => :tag_newest(who)
     else => :calm(random_event(edit rng))
   }
 }

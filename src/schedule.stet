@@ -68,9 +68,16 @@ pub fn Schedule.link(edit self, temporary: Identity, real: Identity) {
   _ = @group_for([temporary, real])
 }
 
-pub fn Schedule.finish(edit self, bundle: BundleId) {
+// Says whether no other bundle of this one's group is under way.
+pub fn Schedule.is_alone(self, bundle: BundleId) -> Bool {
+  @groups[@group_of_bundle[bundle]].running.size == 1
+}
+
+// Ends a bundle. Those of its edits that are `left_over` go back to the front of its group.
+pub fn Schedule.finish(edit self, bundle: BundleId, left_over: [EditId] = []) {
   group_id = @group_of_bundle.swap_remove(bundle) else panic("a bundle finishes once")
   edit group = @groups[group_id]
+  for id in reverse left_over { group.waiting.push_front(id) }
   group.running.retain(other => other != bundle)
   if not group.running.is_empty() { return }
   if not group.waiting.is_empty() { return @give_turn(group_id) }

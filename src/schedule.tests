@@ -55,6 +55,21 @@ test "an edit that uses a real id doesn't overtake one that used the temporary n
   expect schedule.start_next() is none
 }
 
+test "what's left of a bundle goes first, once the rest of its group has finished" {
+  var schedule = Schedule.new(3)
+  for seq in 1..=4 { schedule.add_numbered(seq, [1]) }
+  schedule.add_numbered(5, [2])
+  first = schedule.expect_next([1, 2, 3])
+  second = schedule.expect_next([5])
+  expect schedule.is_alone(first)
+  schedule.link(:real(1), :real(2))
+  expect not schedule.is_alone(first)
+  schedule.finish(first, [2, 3].map(seq => EditId { phone: "amina", seq }))
+  expect schedule.start_next() is none
+  schedule.finish(second)
+  _ = schedule.expect_next([2, 3, 4])
+}
+
 type Few = Int where 1 <= it <= 6
 type Step = add(Few, Few) | add_one(Few) | start | finish(Few)
 

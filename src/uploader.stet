@@ -121,9 +121,13 @@ pub fn Uploader.is_idle(self) -> Bool { @runs.is_empty() }
 fn Uploader.go_on(edit self, bundle: BundleId) {
   edit run = @runs[bundle]
   run.edits.retain(id => not @past.known.outcomes.has(id))
-  if run.edits.is_empty() {
+
+  // A phone can find a new feature on the map before its id is heard here. Only then do two bundles
+  // turn out to share it, so the rest of this one has to wait for the other.
+  if run.edits.is_empty() or not @queue.is_alone(bundle) {
+    @queue.finish(bundle, run.edits)
     _ = @runs.swap_remove(bundle)
-    return @queue.finish(bundle)
+    return
   }
 
   delay = if run.stale_count == 0 { 0s } else { backoff.delay_after(run.stale_count, 50ms, 10s) }

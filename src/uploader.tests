@@ -91,3 +91,22 @@ test "an edit that needs no operation isn't blamed for a refusal" {
   expect rig.receipts.sorted_by(receipt => receipt.seq).map(receipt => receipt.reason)
     == [none, :refused, :conflict]
 }
+
+test "the rest of a halved bundle waits for another that found its new feature on the map" {
+  var rig = Rig.new()
+  rig.send("amina", [
+    create(-1, point()),
+    change(-1, point(), point("a=1")),
+    change(-1, point("a=1"), point("a=1 banned=yes")),
+  ])
+  for _ in 0..3 { rig.step() }
+
+  // The first part creates the point, and Brian changes it before the reply to that arrives.
+  rig.serve()
+  rig.send("brian", [change(501, point(), point("b=1"))])
+  rig.step()
+  rig.deliver()
+  expect rig.calls.size == 1
+  rig.finish()
+  expect rig.map.feature(501) == point("a=1 b=1")
+}
