@@ -16,8 +16,29 @@ pub type Ledger {
   last_released: Map<Phone, Seq> = Map(),
   creators: Map<TemporaryId, Creators> = Map(),
 }
+  claim every id: EditId {
+    if is_released(@last_released, id) { @edits.has(id) }
+  }
+
+  // `creators` has the first two released edits that create each number, and no others.
   claim every id, found in @creators {
-    creates(@edits, EditId { phone: id.phone, seq: found.first }, id.number)
+    is_released_creator(@edits, @last_released, id, found.first)
+      and if found.second is some(second) {
+        found.first < second and is_released_creator(@edits, @last_released, id, second)
+      }
+  }
+
+  claim every id, known in @edits {
+    if is_released(@last_released, id) and known.content is :readable(:create(create)) {
+      @creators.get(TemporaryId { phone: id.phone, number: create.id }) is some(found)
+        and (found.first == id.seq or (found.second is some(second) and second <= id.seq))
+    }
+  }
+
+  claim every method {
+    every id: EditId {
+      if (old self).has_released(id) { @has_released(id) }
+    }
   }
 
   // No edit is lost or replaced, and an outcome is final.
@@ -34,6 +55,22 @@ spec fn creates(known: Map<EditId, Edit>, id: EditId, number: Int) -> Bool {
     and create.id == number
 }
 
+spec fn is_released(last_released: Map<Phone, Seq>, id: EditId) -> Bool {
+  last_released.get(id.phone) is some(last) and id.seq <= last
+}
+
+spec fn is_released_creator(
+  known: Map<EditId, Edit>,
+  last_released: Map<Phone, Seq>,
+  temporary: TemporaryId,
+  seq: Seq,
+) -> Bool {
+  id = EditId { phone: temporary.phone, seq }
+  is_released(last_released, id) and creates(known, id, temporary.number)
+}
+
+pub spec fn Ledger.has_released(self, id: EditId) -> Bool { is_released(@last_released, id) }
+
 pub fn Ledger.new() -> Ledger { Ledger {} }
 
 pub type Arrival =
@@ -43,6 +80,10 @@ pub type Arrival =
 
 // Returns the lowest number that hasn't arrived from this phone.
 pub fn Ledger.first_missing(self, phone: Phone) -> Seq {
+  claim every id: EditId {
+    if id.phone == phone { @has_released(id) == (id.seq < result) }
+  }
+
   if @last_released.get(phone) is some(last) { last + 1 } else { 1 }
 }
 
@@ -50,6 +91,12 @@ pub fn Ledger.receive(edit self, arrived: Edit) -> Arrival {
   // An edit is accepted just once, and sending it again changes nothing.
   claim (result is :accepted(_)) == not (old @edits).has(arrived.id)
   claim if result is :accepted(_) { @edits.has(arrived.id) } else { identical(self, old self) }
+
+  // It's kept as it was sent, and none of its phone's edits is held back without a gap before it.
+  claim if result is :accepted(_) {
+    identical(@edits[arrived.id], arrived)
+      and not @edits.has(EditId { phone: arrived.id.phone, seq: @first_missing(arrived.id.phone) })
+  }
 
   if @edits.get(arrived.id) is some(known) {
     return if known == arrived { :resent } else { :mismatched }
@@ -62,6 +109,9 @@ pub fn Ledger.receive(edit self, arrived: Edit) -> Arrival {
 }
 
 fn Ledger.release_next(edit self, phone: Phone) -> EditId? {
+  claim identical(@edits, old @edits), identical(@outcomes, old @outcomes)
+  claim if result is none { not @edits.has(EditId { phone, seq: @first_missing(phone) }) }
+
   id = EditId { phone, seq: @first_missing(phone) }
   next = try @edits.get(id)
   if next.content is :readable(:create(create)) {
@@ -87,7 +137,40 @@ pub fn Ledger.settle(edit self, id: EditId, outcome: Outcome) {
 // Names a feature in the same way for every phone.
 pub type Identity = real(Int) | to_be_created_by(EditId)
 
+spec fn Ledger.could_mean(self, user: EditId, number: Int, creator: EditId) -> Bool {
+  creator.phone == user.phone
+    and creator.seq <= user.seq
+    and @has_released(creator)
+    and creates(@edits, creator, number)
+}
+
+// Of the phone's edits up to `user`, this is the one that creates `number`, if just one does.
+pub spec fn Ledger.sole_creator(self, user: EditId, number: Int) -> EditId? {
+  @edits.keys().first_where(
+    creator => @could_mean(user, number, creator) and every other, _ in @edits {
+      if @could_mean(user, number, other) { other == creator }
+    }
+  )
+}
+
+// What the edit `user` means by a number. It means nothing if its creator was set aside.
+pub spec fn Ledger.meaning(self, user: EditId, number: Int) -> Identity? {
+  if number > 0 { return :real(number) }
+  creator = try @sole_creator(user, number)
+  match @outcomes.get(creator) {
+    none => :to_be_created_by(creator)
+    some(:done(done)) => :real(done.id)
+    some(:set_aside(_)) => none
+  }
+}
+
 fn Ledger.creator(self, user: EditId, number: Int) -> EditId {
+  claim if succeeds {
+    @sole_creator(user, number) == result
+  } else {
+    @sole_creator(user, number) is none
+  }
+
   claim if succeeds {
     result.phone == user.phone and result.seq <= user.seq and creates(@edits, result, number)
   }
@@ -111,6 +194,9 @@ fn Ledger.creator(self, user: EditId, number: Int) -> EditId {
 // Returns the feature that the edit `user` means by `number`, or fails if there can't be one.
 pub fn Ledger.identify(self, user: EditId, number: Int) -> Identity {
   claim if number > 0 { succeeds and result == :real(number) }
+
+  // It fails only if the number stands for nothing.
+  claim if succeeds { @meaning(user, number) == result } else { @meaning(user, number) is none }
 
   // A temporary number only stands for what the same phone created under that number.
   claim if number < 0 and succeeds {
