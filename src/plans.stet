@@ -38,6 +38,8 @@ pub fn ids_to_look_up(known: Ledger, bundle: [EditId]) -> List<Int> {
 }
 
 pub fn plan(known: Ledger, bundle: [EditId], looked_up: [Stored]) -> Plan {
+  claim drafts.can_apply(looked_up, result.operations)
+
   var planner = Planner { known, draft: Draft.new(looked_up) }, verdicts = List<Verdict>()
   for id in bundle { verdicts.push(Verdict { id, outcome: planner.decide(id) }) }
 
@@ -104,27 +106,22 @@ fn Planner.change(edit self, id: EditId, change: Change) -> Done {
   after = @in_draft_ids(id, change.after)
   current = @draft.get(target)
     else fail SetAside { reason: :conflict, detail: "{change.id} is no longer on the map" }
-  merged = merging.merge(before, after, current.feature) catch conflict {
-    fail describe(conflict, current.feature)
-  }
+  merged = merging.merge(before, after, current) catch conflict { fail describe(conflict, current) }
 
-  if merged == current.feature { return Done { effect: :unchanged, id: target } }
+  if merged == current { return Done { effect: :unchanged, id: target } }
 
-  @draft.update(current, merged)
+  @draft.update(target, merged)
   Done { effect: if merged == after { :uploaded } else { :merged }, id: target }
 }
 
 fn Planner.delete(edit self, id: EditId, delete: Delete) -> Done {
   target = @draft_id(id, delete.id)
   current = @draft.get(target) else return Done { effect: :unchanged, id: target }
-  merging.check_deletion(
-    @in_draft_ids(id, delete.before),
-    current.feature,
-  ) catch Conflict(conflict) {
-    fail describe(conflict, current.feature)
+  merging.check_deletion(@in_draft_ids(id, delete.before), current) catch Conflict(conflict) {
+    fail describe(conflict, current)
   }
 
-  @draft.delete(current)
+  @draft.delete(target)
   Done { effect: :uploaded, id: target }
 }
 
