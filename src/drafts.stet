@@ -1,7 +1,7 @@
 // The operations of one bundle, as the map server will get them. A draft follows what each one will
 // do to the map, and won't take a path whose points wouldn't be there.
 import json { Json }
-import ./features { Feature }
+import ./features { Feature, Shape }
 
 // The server raises a feature's version by one at each update, starting from 1.
 pub data Stored { id: Int, version: Int, feature: Feature }
@@ -113,9 +113,9 @@ pub spec fn point_exists(looked_up: [Stored], operations: [Operation], id: Int) 
   }
 }
 
-// Says whether a feature is a path with a point that wouldn't be there.
-pub spec fn lacks_point(looked_up: [Stored], operations: [Operation], feature: Feature) -> Bool {
-  feature.shape is :path(ids) and any id in ids { not point_exists(looked_up, operations, id) }
+// Says whether a shape is a path with a point that wouldn't be there.
+pub spec fn lacks_point(looked_up: [Stored], operations: [Operation], shape: Shape) -> Bool {
+  shape is :path(ids) and any id in ids { not point_exists(looked_up, operations, id) }
 }
 
 // Starts from the features that the server has just returned.
@@ -144,7 +144,7 @@ pub fn Draft.get(self, id: Int) -> read Feature? {
 }
 
 fn Draft.check_points(self, feature: Feature) {
-  claim fails == lacks_point(@looked_up, @operations, feature)
+  claim fails == lacks_point(@looked_up, @operations, feature.shape)
 
   if feature.points().first_where(id => not @points.has(id)) is some(id) {
     fail MissingPoint { id }
@@ -153,7 +153,7 @@ fn Draft.check_points(self, feature: Feature) {
 
 // Returns the new feature's placeholder.
 pub fn Draft.create(edit self, feature: Feature) -> Int {
-  claim fails == lacks_point(@looked_up, old @operations, feature)
+  claim fails == lacks_point(@looked_up, old @operations, feature.shape)
   claim if fails { identical(self, old self) }
 
   @check_points(feature)
@@ -167,7 +167,7 @@ pub fn Draft.create(edit self, feature: Feature) -> Int {
 
 pub fn Draft.update(edit self, id: Int, feature: Feature) {
   require @get(id) is some(current) and current.is_point() == feature.is_point()
-  claim fails == lacks_point(@looked_up, old @operations, feature)
+  claim fails == lacks_point(@looked_up, old @operations, feature.shape)
   claim if fails { identical(self, old self) }
 
   @check_points(feature)

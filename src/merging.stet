@@ -1,6 +1,6 @@
 // The three-way merge. `before` is a feature as the mapper saw it, `after` is how they left it, and
 // `current` is what the map has now. Each tag is merged by itself, and the shape as a whole.
-import ./features { Feature, Tags }
+import ./features { Feature, Shape, Tags }
 
 // The values that the mapper and someone else changed in different ways.
 pub data Conflict { in_shape: Bool, in_tags: List<Text> }
@@ -9,6 +9,34 @@ spec fn tag_clashes(before: Tags, after: Tags, current: Tags, key: Text) -> Bool
   before.get(key) != after.get(key)
     and before.get(key) != current.get(key)
     and after.get(key) != current.get(key)
+}
+
+spec fn shape_clashes(before: Feature, after: Feature, current: Feature) -> Bool {
+  (before.shape is :point(_)) != (current.shape is :point(_))
+    or (before.shape != after.shape
+      and before.shape != current.shape
+      and after.shape != current.shape)
+}
+
+pub spec fn clashes(before: Feature, after: Feature, current: Feature) -> Bool {
+  shape_clashes(before, after, current)
+    or any key: Text { tag_clashes(before.tags, after.tags, current.tags, key) }
+}
+
+pub spec fn merged_shape(before: Feature, after: Feature, current: Feature) -> Shape {
+  if before.shape == after.shape { current.shape } else { after.shape }
+}
+
+// `merged` has all that the mapper changed, and is otherwise as the map has it.
+pub spec fn is_merge(before: Feature, after: Feature, current: Feature, merged: Feature) -> Bool {
+  merged.shape == merged_shape(before, after, current) and every key: Text {
+    merged.tags.get(key)
+      == if before.tags.get(key) == after.tags.get(key) {
+        current.tags.get(key)
+      } else {
+        after.tags.get(key)
+      }
+  }
 }
 
 // Returns the keys that the mapper added, changed or removed.
@@ -58,27 +86,13 @@ pub fn merge(before: Feature, after: Feature, current: Feature) -> Feature {
     }
   }
 
-  // All that the mapper changed is kept, and nothing else changes.
-  claim if succeeds {
-    result.shape == (if before.shape == after.shape { current.shape } else { after.shape })
-      and every key: Text {
-        result.tags.get(key)
-          == if before.tags.get(key) == after.tags.get(key) {
-            current.tags.get(key)
-          } else {
-            after.tags.get(key)
-          }
-      }
-  }
+  claim fails == clashes(before, after, current)
+  claim if succeeds { is_merge(before, after, current, result) }
 
   // A conflict is always a true one, and it names just the values that clash.
   claim if fails Conflict(conflict) {
     (conflict.in_shape or not conflict.in_tags.is_empty())
-      and conflict.in_shape
-        == (before.is_point() != current.is_point()
-          or (before.shape != after.shape
-            and before.shape != current.shape
-            and after.shape != current.shape))
+      and conflict.in_shape == shape_clashes(before, after, current)
       and every key: Text {
         conflict.in_tags.has(key) == tag_clashes(before.tags, after.tags, current.tags, key)
       }

@@ -6,6 +6,7 @@ import ./features { Feature }
 import ./ledger { Identity, Ledger }
 import ./merging { Conflict }
 import ./outcomes { Done, Outcome, SetAside }
+import ./plan_rules { Scene }
 
 pub data Verdict { id: EditId, outcome: Outcome }
 
@@ -39,11 +40,25 @@ pub fn ids_to_look_up(known: Ledger, bundle: [EditId]) -> List<Int> {
 
 pub fn plan(known: Ledger, bundle: [EditId], looked_up: [Stored]) -> Plan {
   claim drafts.can_apply(looked_up, result.operations)
+  claim result.verdicts.map(verdict => verdict.id) == bundle
+  claim Scene {
+    known,
+    looked_up,
+    verdicts: result.verdicts,
+    operations: result.operations,
+  }.follows_rules()
 
-  var planner = Planner { known, draft: Draft.new(looked_up) }, verdicts = List<Verdict>()
-  for id in bundle { verdicts.push(Verdict { id, outcome: planner.decide(id) }) }
+  var planner = Planner { known, draft: Draft.new(looked_up) }
+  for at, id in bundle {
+    invariant planner.scene().follows_rules()
+    invariant identical(planner.known, known), identical(planner.draft.looked_up, looked_up)
+    invariant planner.verdicts.map(verdict => verdict.id) == bundle[..at]
 
-  Plan { operations: planner.draft.operations, verdicts }
+    outcome = planner.decide(id)
+    planner.record(Verdict { id, outcome })
+  }
+
+  Plan { operations: planner.draft.operations, verdicts: planner.verdicts }
 }
 
 pub fn Plan.created_count(self) -> Int { @operations.count(operation => operation is :create(_)) }
@@ -68,9 +83,44 @@ fn real_id(id: Int, new_ids: [Int]) -> Int {
   if id < 0 { new_ids[-id - 1] } else { id }
 }
 
-type Planner { known: read Ledger, draft: Draft, placeholders: Map<EditId, Int> = Map() }
+type Planner {
+  known: read Ledger,
+  draft: Draft,
+  verdicts: List<Verdict> = [],
+  ids_given: Map<EditId, Int> = Map(),
+}
+  claim every id: EditId { @ids_given.get(id) == plan_rules.id_given(@verdicts, id) }
+
+spec fn Planner.scene(self) -> Scene {
+  Scene {
+    known: @known,
+    looked_up: @draft.looked_up,
+    verdicts: @verdicts,
+    operations: @draft.operations,
+  }
+}
+
+// Returns the operation that has been added since `was`, if any.
+spec fn Planner.added_since(self, was: Planner) -> Operation? {
+  @draft.operations.get(was.draft.operations.size)
+}
+
+// Nothing has changed since `was`, except that the draft has one more operation if one is needed.
+spec fn Planner.has_added(self, was: Planner, is_needed: Bool) -> Bool {
+  size = was.draft.operations.size
+  @draft.operations.size == size + (if is_needed { 1 } else { 0 })
+    and identical(was.scene(), Scene { ..@scene(), operations: @draft.operations[..size] })
+}
+
+fn Planner.record(edit self, verdict: Verdict) {
+  if verdict.outcome is :done(done) { @ids_given[verdict.id] = done.id }
+  @verdicts.push(verdict)
+}
 
 fn Planner.decide(edit self, id: EditId) -> Outcome {
+  claim @has_added(old self, result is :done(done) and done.effect is not :unchanged)
+  claim (old self).scene().is_right(id, result, @added_since(old self))
+
   match @known.edits[id].content {
     :unreadable(unreadable) =>
       :set_aside(SetAside { reason: :unreadable, detail: unreadable.problem })
@@ -80,6 +130,12 @@ fn Planner.decide(edit self, id: EditId) -> Outcome {
 
 // Adds the action's operation to the draft, if it needs one. A failure leaves the draft as it was.
 fn Planner.add(edit self, id: EditId, action: Action) -> Done {
+  claim fails == (old self).scene().is_caught_up(id, action)
+  claim @has_added(old self, succeeds and result.effect is not :unchanged)
+  claim if succeeds {
+    (old self).scene().carries_out(id, action, result, @added_since(old self))
+  }
+
   match action {
     :create(create) => @create(id, create)
     :change(change) => @change(id, change)
@@ -94,13 +150,24 @@ fn Planner.add(edit self, id: EditId, action: Action) -> Done {
 }
 
 fn Planner.create(edit self, id: EditId, create: Create) -> Done {
+  claim fails == (old self).scene().blocks_creation(id, create)
+  claim @has_added(old self, succeeds and result.effect is not :unchanged)
+  claim if succeeds {
+    (old self).scene().creates(id, create, result, @added_since(old self))
+  }
+
   _ = @known.identify(id, create.id)  // This fails if the number has been used before.
   placeholder = @draft.create(@in_draft_ids(id, create.after))
-  @placeholders[id] = placeholder
   Done { effect: :uploaded, id: placeholder }
 }
 
 fn Planner.change(edit self, id: EditId, change: Change) -> Done {
+  claim fails == (old self).scene().blocks_change(id, change)
+  claim @has_added(old self, succeeds and result.effect is not :unchanged)
+  claim if succeeds {
+    (old self).scene().changes(id, change, result, @added_since(old self))
+  }
+
   target = @draft_id(id, change.id)
   before = @in_draft_ids(id, change.before)
   after = @in_draft_ids(id, change.after)
@@ -115,6 +182,12 @@ fn Planner.change(edit self, id: EditId, change: Change) -> Done {
 }
 
 fn Planner.delete(edit self, id: EditId, delete: Delete) -> Done {
+  claim fails == (old self).scene().blocks_deletion(id, delete)
+  claim @has_added(old self, succeeds and result.effect is not :unchanged)
+  claim if succeeds {
+    (old self).scene().deletes(id, delete, result, @added_since(old self))
+  }
+
   target = @draft_id(id, delete.id)
   current = @draft.get(target) else return Done { effect: :unchanged, id: target }
   merging.check_deletion(@in_draft_ids(id, delete.before), current) catch Conflict(conflict) {
@@ -127,6 +200,8 @@ fn Planner.delete(edit self, id: EditId, delete: Delete) -> Done {
 
 // Rewrites one of a phone's ids as a real id, or as a placeholder in this bundle.
 fn Planner.draft_id(self, user: EditId, number: Int) -> Int {
+  claim @scene().id_for(user, number) == if succeeds { some(result) } else { none }
+
   match @known.identify(user, number) {
     :real(id) => id
     :to_be_created_by(creator) if creator == user => fail SetAside {
@@ -136,11 +211,17 @@ fn Planner.draft_id(self, user: EditId, number: Int) -> Int {
 
     // The schedule put the creator in this bundle, so without a placeholder it was set aside.
     :to_be_created_by(creator) =>
-      @placeholders.get(creator) else fail ledger.creator_set_aside(creator, number)
+      @ids_given.get(creator) else fail ledger.creator_set_aside(creator, number)
   }
 }
 
 fn Planner.in_draft_ids(self, user: EditId, feature: Feature) -> Feature {
+  claim if succeeds {
+    identical(@scene().rewritten(user, feature), result)
+  } else {
+    @scene().rewritten(user, feature) is none
+  }
+
   feature.renumbered(number => @draft_id(user, number))
 }
 
