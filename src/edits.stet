@@ -37,8 +37,23 @@ pub fn Action.target(self) -> Int {
   }
 }
 
+pub spec fn Action.names(self, number: Int) -> Bool {
+  match self {
+    :create(Create { id, after }) => id == number or runs_through(after, number)
+    :change(Change { id, before, after }) =>
+      id == number or runs_through(before, number) or runs_through(after, number)
+    :delete(Delete { id, before }) => id == number or runs_through(before, number)
+  }
+}
+
+spec fn runs_through(feature: Feature, number: Int) -> Bool {
+  feature.shape is :path(points) and points.has(number)
+}
+
 // Returns every id that this action names: its target, and the points of its path, old and new.
 pub fn Action.ids(self) -> List<Int> {
+  claim every number: Int { result.has(number) == @names(number) }
+
   var ids: List<Int> = [@target()]
   match self {
     :create(create) => ids.extend(create.after.points())

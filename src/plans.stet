@@ -19,18 +19,41 @@ pub fn Verdict.has_operation(self) -> Bool {
 pub data Plan { operations: List<Operation>, verdicts: List<Verdict> }
 pub Plan is Json
 
+pub spec fn touches(known: Ledger, id: EditId, feature: Identity) -> Bool {
+  known.edits.get(id)?.content is some(:readable(action)) and any number: Int {
+    action.names(number) and known.meaning(id, number) == feature
+  }
+}
+
 // Returns the features that an edit touches. An id that stands for nothing is left out, and the
 // edit is set aside for it when its bundle is planned.
 pub fn features_of(known: Ledger, id: EditId) -> List<Identity> {
+  claim every feature: Identity { result.has(feature) == touches(known, id, feature) }
+
   :readable(action) = known.edits[id].content else return []
   action.ids().filter_map(number => known.identify(id, number) catch SetAside(_) { none })
 }
 
 // Returns the real ids that have to be looked up before these edits can be planned.
 pub fn ids_to_look_up(known: Ledger, bundle: [EditId]) -> List<Int> {
+  // A feature that was left out would be taken for a deleted one.
+  claim every real_id: Int {
+    result.has(real_id) == any id in bundle { touches(known, id, :real(real_id)) }
+  }
+
   var ids = Set<Int>()
-  for id in bundle {
-    for feature in features_of(known, id) {
+  for at, id in bundle {
+    invariant every real_id: Int {
+      ids.has(real_id) == any earlier in bundle[..at] { touches(known, earlier, :real(real_id)) }
+    }
+
+    spec found = ids
+    features = features_of(known, id)
+    for done, feature in features {
+      invariant every real_id: Int {
+        ids.has(real_id) == (found.has(real_id) or features[..done].has(:real(real_id)))
+      }
+
       if feature is :real(real_id) { ids.add(real_id) }
     }
   }
@@ -63,9 +86,20 @@ pub fn plan(known: Ledger, bundle: [EditId], looked_up: [Stored]) -> Plan {
 
 pub fn Plan.created_count(self) -> Int { @operations.count(operation => operation is :create(_)) }
 
+pub spec fn is_final_form(final: Verdict, planned: Verdict, new_ids: [Int]) -> Bool {
+  final.id == planned.id and match planned.outcome {
+    :done(done) => final.outcome is :done(now)
+      and now.effect == done.effect
+      and now.id == if done.id < 0 { new_ids.get(-done.id - 1) } else { some(done.id) }
+    :set_aside(why) => final.outcome is :set_aside(now) and now.reason == why.reason
+  }
+}
+
 // Returns the verdicts with the real ids that the server gave to the placeholders -1, -2 and so on.
 pub fn Plan.final_verdicts(self, new_ids: [Int]) -> List<Verdict> {
   require new_ids.size == @created_count()
+  claim result.size == @verdicts.size
+    and every at, verdict in @verdicts { is_final_form(result[at], verdict, new_ids) }
 
   @verdicts.map(verdict => Verdict {
     id: verdict.id,
