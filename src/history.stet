@@ -40,6 +40,14 @@ pub fn History.begin(edit self, upload: Upload) {
 }
 
 pub fn History.conclude(edit self, conclusion: Conclusion) {
+  claim every verdict in conclusion.verdicts {
+    identical(@known.outcomes.get(verdict.id), verdict.outcome)
+  }
+
+  claim every id, _ in @known.outcomes {
+    (old @known).outcomes.has(id) or any verdict in conclusion.verdicts { verdict.id == id }
+  }
+
   if conclusion.key is some(key) { _ = @in_doubt.swap_remove(key) }
   for verdict in conclusion.verdicts { @known.settle(verdict.id, verdict.outcome) }
   @unsaved.push(:concluded(conclusion))

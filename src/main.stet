@@ -6,12 +6,17 @@ import error
 import io
 import json
 import uuid
+import ./history
 import ./journal
 import ./map_server
 import ./review
 import ./schedule { BundleSize }
 import ./uploader { Jobs, Settings, Uploader }
 import ./worker
+
+// Only a reply from the map server settles an edit or starts an upload, as `hear` claims.
+claim never uses history.History.conclude except [Uploader.hear, history.History.replay]
+claim never uses history.History.begin except [Uploader.hear, history.History.replay]
 
 // Uploads mappers' offline edits to the map server at MAP_URL, with the token in MAP_TOKEN.
 data Options {

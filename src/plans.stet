@@ -61,15 +61,20 @@ pub fn ids_to_look_up(known: Ledger, bundle: [EditId]) -> List<Int> {
   ids.keys()
 }
 
+pub spec fn is_plan_for(plan: Plan, known: Ledger, bundle: [EditId], looked_up: [Stored]) -> Bool {
+  plan.verdicts.map(verdict => verdict.id) == bundle
+    and drafts.can_apply(looked_up, plan.operations)
+    and Scene {
+      known,
+      looked_up,
+      verdicts: plan.verdicts,
+      operations: plan.operations,
+    }.follows_rules()
+}
+
 pub fn plan(known: Ledger, bundle: [EditId], looked_up: [Stored]) -> Plan {
-  claim drafts.can_apply(looked_up, result.operations)
-  claim result.verdicts.map(verdict => verdict.id) == bundle
-  claim Scene {
-    known,
-    looked_up,
-    verdicts: result.verdicts,
-    operations: result.operations,
-  }.follows_rules()
+  claim is_plan_for(result, known, bundle, looked_up)
+  claim result.operations.size == result.verdicts.count(verdict => verdict.has_operation())
 
   var planner = Planner { known, draft: Draft.new(looked_up) }
   for at, id in bundle {

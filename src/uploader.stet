@@ -6,7 +6,7 @@ import ./drafts { Stored }
 import ./edits { Edit, EditId }
 import ./history { Conclusion, History, Page, Upload }
 import ./outcomes { SetAside }
-import ./plans { Verdict }
+import ./plans { Plan, Verdict }
 import ./receipts { Receipt }
 import ./schedule { BundleId, BundleSize, Schedule }
 
@@ -37,6 +37,7 @@ pub type Uploader {
   receipts: List<Receipt> = [],
   calls: List<Call> = [],
 }
+  claim every _, run in @runs { run.reach <= @settings.bundle_size }
 
 // Carries on from where the last run stopped.
 pub fn Uploader.new(take past: History, settings: Settings) -> Uploader {
@@ -81,7 +82,71 @@ pub fn Uploader.receive(edit self, batch: [Edit]) {
   }
 }
 
+spec fn Uploader.plan_in_doubt(self, bundle: BundleId) -> Plan? {
+  @past.in_doubt.get(try @runs.get(bundle)?.upload)
+}
+
+// Says whether a reply is grounds for a verdict.
+spec fn Uploader.is_grounds_for(self, reply: Reply, verdict: Verdict) -> Bool {
+  run = @runs.get(reply.bundle) else return false
+  if reply.answer is :found(looked_up) {
+    return any plan: Plan {
+      plans.is_plan_for(plan, @past.known, run.next_part(), looked_up)
+        and plan.operations.is_empty()
+        and any planned in plan.verdicts { plans.is_final_form(verdict, planned, []) }
+    }
+  }
+
+  plan = @plan_in_doubt(reply.bundle) else return false
+  match reply.answer {
+    :accepted(new_ids) => any planned in plan.verdicts {
+      plans.is_final_form(verdict, planned, new_ids)
+    }
+    :refused(_) => verdict.outcome is :set_aside(why)
+      and why.reason is :refused
+      and any planned in plan.verdicts {
+        planned.id == verdict.id and is_sole_suspect(plan, planned)
+      }
+    :stale | :found(_) => false
+  }
+}
+
+spec fn is_sole_suspect(plan: Plan, verdict: Verdict) -> Bool {
+  verdict.has_operation() and plan.verdicts.count(other => other.has_operation()) == 1
+}
+
 pub fn Uploader.hear(edit self, reply: Reply) {
+  claim every id, outcome in @past.known.outcomes {
+    (old @past).known.outcomes.has(id) or (old self).is_grounds_for(reply, Verdict { id, outcome })
+  }
+
+  // An accepted upload settles all of its edits, and a refusal settles the one that it must be
+  // about.
+  claim if (old self).plan_in_doubt(reply.bundle) is some(plan) {
+    every verdict in plan.verdicts {
+      if reply.answer is :accepted(_)
+          or (reply.answer is :refused(_) and is_sole_suspect(plan, verdict)) {
+        @past.known.outcomes.has(verdict.id)
+      }
+    }
+  }
+
+  // What's uploaded is a plan for the lookup that has just been heard, and is within the size
+  // limit.
+  claim every at, call in @calls {
+    if at >= (old @calls).size and call.request is :upload(upload) {
+      reply.answer is :found(looked_up)
+        and plans.is_plan_for(
+          upload.plan,
+          (old @past).known,
+          (old @runs)[reply.bundle].next_part(),
+          looked_up,
+        )
+        and upload.plan.operations.size <= upload.plan.verdicts.size <= (old @settings).bundle_size
+        and identical(@past.in_doubt.get(upload.key), upload.plan)
+    }
+  }
+
   bundle = reply.bundle
   match reply.answer {
     :found(looked_up) => return @submit(bundle, looked_up)
@@ -102,6 +167,11 @@ pub fn Uploader.hear(edit self, reply: Reply) {
 
 // Starts the bundles that there's room for, and returns all that there is to do.
 pub fn Uploader.take_output(edit self) -> Output {
+  // This adds only lookups, so it's `hear` that decides each upload.
+  claim every at, call in result.calls {
+    identical((old @calls).get(at), call) or call.request is :look_up(_, _)
+  }
+
   while @runs.size < @settings.jobs and @queue.start_next() is some(bundle) {
     @runs[bundle.id] = Run { edits: bundle.edits, reach: @settings.bundle_size }
     @go_on(bundle.id)
@@ -170,6 +240,12 @@ fn Uploader.narrow_down(edit self, bundle: BundleId, why: Str) {
 }
 
 fn Uploader.conclude(edit self, key: Text?, verdicts: [Verdict]) {
+  claim every verdict in verdicts { @past.known.outcomes.has(verdict.id) }
+  claim every id, outcome in @past.known.outcomes {
+    (old @past).known.outcomes.has(id)
+      or any verdict in verdicts { identical(verdict, Verdict { id, outcome }) }
+  }
+
   @past.conclude(Conclusion { key, verdicts: copy verdicts })
   for verdict in verdicts {
     @receipts.push(receipts.receipt_for(@past.known, verdict.id))
