@@ -17,14 +17,34 @@ pub type Record = received(Edit) | sending(Upload) | concluded(Conclusion)
 pub data Page { records: List<Record> }
 pub Page is Json { is_saved = true }
 
+// Whatever is saved reads back the same.
+claim every page: Page { json.decode_saved<Page>(json.encode(page)) == page }
+
 pub type History {
   pub readonly known: Ledger = Ledger.new(),
 
   // Uploads that the server may or may not have applied. Their edits mustn't be planned again until
   // it has said which, or a new key would create their features a second time.
   pub readonly in_doubt: Map<Text, Plan> = Map(),
-  unsaved: List<Record> = [],
+  pub readonly unsaved: List<Record> = [],
 }
+  // Each new edit, upload and outcome has a record, which stays until it's taken to be saved.
+  claim every method except [take_unsaved, replay] {
+    identical(@unsaved.first_items((old @unsaved).size), old @unsaved)
+      and (every id, arrived in @known.edits {
+        (old @known).edits.has(id)
+          or (@unsaved.last() is some(:received(saved)) and identical(saved, arrived))
+      })
+      and (every key, plan in @in_doubt {
+        identical((old @in_doubt).get(key), plan)
+          or (@unsaved.last() is some(:sending(saved)) and identical(saved, Upload { key, plan }))
+      })
+      and every id, outcome in @known.outcomes {
+        (old @known).outcomes.has(id)
+          or (@unsaved.last() is some(:concluded(saved))
+            and any verdict in saved.verdicts { identical(verdict, Verdict { id, outcome }) })
+      }
+  }
 
 pub fn History.new() -> History { History {} }
 
@@ -35,11 +55,19 @@ pub fn History.receive(edit self, arrived: Edit) -> Arrival {
 }
 
 pub fn History.begin(edit self, upload: Upload) {
+  // A key is never shared, and an edit that has ended is never uploaded again.
+  require not @in_doubt.has(upload.key)
+  require upload.plan.verdicts.all(verdict => not @known.outcomes.has(verdict.id))
+
   @in_doubt[upload.key] = upload.plan
   @unsaved.push(:sending(upload))
 }
 
 pub fn History.conclude(edit self, conclusion: Conclusion) {
+  claim every key: Text {
+    conclusion.key == key or identical(@in_doubt.get(key), (old @in_doubt).get(key))
+  }
+
   claim every verdict in conclusion.verdicts {
     identical(@known.outcomes.get(verdict.id), verdict.outcome)
   }
@@ -54,7 +82,11 @@ pub fn History.conclude(edit self, conclusion: Conclusion) {
 }
 
 // Returns the records that have been added since the last call.
-pub fn History.take_unsaved(edit self) -> Page { Page { records: replace(edit @unsaved, []) } }
+pub fn History.take_unsaved(edit self) -> Page {
+  claim identical(result.records, old @unsaved)
+
+  Page { records: replace(edit @unsaved, []) }
+}
 
 pub fn History.replay(edit self, page: Page) {
   for record in page.records {

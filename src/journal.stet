@@ -33,7 +33,9 @@ fn replay(edit past: History, record: [u8]) -> Bool {
 
 // Returns once the page would survive a power cut.
 pub fn Journal.save(edit self, page: Page) {
-  claim if succeeds and not page.records.is_empty() { wal.BlockingLog.append returned _ }
+  claim if succeeds and not page.records.is_empty() {
+    any wal.BlockingLog.append(_, saved) returned _ { json.spells(saved, page) }
+  }
 
   if not page.records.is_empty() { @log.append(json.encode(page)) }
 }

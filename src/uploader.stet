@@ -5,6 +5,7 @@ import ./calls { Call, Reply }
 import ./drafts { Stored }
 import ./edits { Edit, EditId }
 import ./history { Conclusion, History, Page, Upload }
+import ./ledger { Ledger }
 import ./outcomes { SetAside }
 import ./plans { Plan, Verdict }
 import ./receipts { Receipt }
@@ -38,6 +39,18 @@ pub type Uploader {
   calls: List<Call> = [],
 }
   claim every _, run in @runs { run.reach <= @settings.bundle_size }
+  claim every receipt in @receipts { is_backed(receipt, @past.known) }
+
+// A receipt that says an edit is saved is about one in the ledger, and a final one gives its
+// outcome.
+spec fn is_backed(receipt: Receipt, known: Ledger) -> Bool {
+  id = EditId { phone: receipt.phone, seq: receipt.seq }
+  match receipt.status {
+    :rejected => true
+    :queued | :waiting => known.edits.has(id)
+    else => receipts.is_true(receipt, known, id) and known.edits.has(id)
+  }
+}
 
 // Carries on from where the last run stopped.
 pub fn Uploader.new(take past: History, settings: Settings) -> Uploader {
@@ -131,6 +144,12 @@ pub fn Uploader.hear(edit self, reply: Reply) {
     }
   }
 
+  // An upload stays in doubt until the server has answered it.
+  claim every key, plan in (old @past).in_doubt {
+    identical(@past.in_doubt.get(key), plan)
+      or (reply.answer is not :found(_) and (old @runs).get(reply.bundle)?.upload == key)
+  }
+
   // What's uploaded is a plan for the lookup that has just been heard, and is within the size
   // limit.
   claim every at, call in @calls {
@@ -167,6 +186,9 @@ pub fn Uploader.hear(edit self, reply: Reply) {
 
 // Starts the bundles that there's room for, and returns all that there is to do.
 pub fn Uploader.take_output(edit self) -> Output {
+  claim identical(result.page.records, (old @past).unsaved)
+  claim every receipt in result.receipts { is_backed(receipt, @past.known) }
+
   // This adds only lookups, so it's `hear` that decides each upload.
   claim every at, call in result.calls {
     identical((old @calls).get(at), call) or call.request is :look_up(_, _)
@@ -227,8 +249,23 @@ fn Uploader.answered_upload(edit self, bundle: BundleId) -> Upload {
 // The server doesn't say which operation it refused, so half as many edits are tried each time,
 // until one is refused by itself.
 fn Uploader.narrow_down(edit self, bundle: BundleId, why: Str) {
+  claim (old self).plan_in_doubt(bundle) is some(plan) and every verdict in plan.verdicts {
+    if is_sole_suspect(plan, verdict) { @past.known.outcomes.has(verdict.id) }
+  }
+
+  claim every key: Text {
+    (old @runs).get(bundle)?.upload == key
+      or identical(@past.in_doubt.get(key), (old @past).in_doubt.get(key))
+  }
+
   upload = @answered_upload(bundle)
   suspects = upload.plan.verdicts.filter(verdict => verdict.has_operation())
+  prove every verdict in upload.plan.verdicts {
+    if is_sole_suspect(upload.plan, verdict) {
+      suspects.size == 1 and identical(suspects[0], verdict)
+    }
+  }
+
   if suspects is [culprit] {
     outcome = SetAside { reason: :refused, detail: why }
     @conclude(upload.key, [Verdict { id: culprit.id, outcome: :set_aside(outcome) }])
@@ -240,6 +277,10 @@ fn Uploader.narrow_down(edit self, bundle: BundleId, why: Str) {
 }
 
 fn Uploader.conclude(edit self, key: Text?, verdicts: [Verdict]) {
+  claim every other: Text {
+    key == other or identical(@past.in_doubt.get(other), (old @past).in_doubt.get(other))
+  }
+
   claim every verdict in verdicts { @past.known.outcomes.has(verdict.id) }
   claim every id, outcome in @past.known.outcomes {
     (old @past).known.outcomes.has(id)

@@ -39,6 +39,9 @@ pub fn run(
   jobs: Jobs,
   patience: Duration,
 ) -> Summary {
+  // `carry_out` is the only way for the uploader's output to leave, and it saves first.
+  claim never uses Uploader.take_output except [carry_out]
+
   // The owner mustn't wait for room in the outbox while the callers wait for room in the inbox.
   with Inbox = queue.Queue<News>.new(inbox_size), Outbox = queue.Queue<Call>.new(system.no_limit) {
     tasks.cancel_when(
