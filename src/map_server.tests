@@ -29,6 +29,12 @@ test "an upload is sent again with the same key until it has a usable answer" {
   expect http.sent.size == 7 and http.sent.all(call => call.header("idempotency-key") == "run-1")
 }
 
+test "no other status is taken for a refusal, and new ids keep the server's order" {
+  status = each(400, 404, 408, 429, 502, 503, 504)
+  var http = web.FakeHttp { replies: [web.reply(u16(status)), web.reply(200, `{"new_ids":[9,3]}`)] }
+  expect ask_with(edit http, two_paths()) == :accepted([9, 3])
+}
+
 test "each definite answer ends the attempts" {
   var http = web.FakeHttp {
     replies: [
@@ -65,4 +71,16 @@ test "a long lookup is made in parts, and an empty one isn't made" {
   expect ask_with(edit http, :look_up([], 0s)) == :found([])
   expect ask_with(edit http, :look_up(List.filled_by(301, i => i + 1), 0s)) == :found([])
   expect http.sent.size == 2
+}
+
+test "each id of a long lookup is asked for once, and each part's features are kept" {
+  ids = List.filled_by(601, i => i + 1)
+  found = [1, 301, 601].map(id => Stored { id, version: 1, feature: path([1, 2]) })
+  var http = web.FakeHttp {
+    replies: found.map(stored => web.reply(200, "\{\"features\":[{json.encode(stored)}]\}")),
+  }
+
+  expect ask_with(edit http, :look_up(ids, 0s)) == :found(found)
+  asked = http.sent.map(call => call.url.cut('=').1 else "").join(",").replace("%2C", ",")
+  expect asked == ids.map(id => "{id}").join(",")
 }
