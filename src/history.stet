@@ -92,6 +92,7 @@ pub fn History.replay(edit self, page: Page) {
   for record in page.records {
     match record {
       :received(arrived) => _ = @receive(arrived)
+      // allow(slow-guard): it checks each of the upload's edits once.
       :sending(upload) => @begin(upload)
       :concluded(conclusion) => @conclude(conclusion)
     }

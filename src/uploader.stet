@@ -236,7 +236,7 @@ fn Uploader.submit(edit self, bundle: BundleId, looked_up: [Stored]) {
 
   @upload_count += 1
   upload = Upload { key: "{@settings.run_id}-{@upload_count}", plan }
-  @past.begin(upload)
+  @past.begin(upload)  // allow(slow-guard): it checks each of the upload's edits once.
   @runs[bundle].upload = upload.key
   @calls.push(Call { bundle, request: :upload(upload) })
 }
