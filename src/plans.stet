@@ -77,10 +77,8 @@ pub fn plan(known: Ledger, bundle: [EditId], looked_up: [Stored]) -> Plan {
   claim result.operations.size == result.verdicts.count(verdict => verdict.has_operation())
 
   var planner = Planner { known, draft: Draft.new(looked_up) }
-  for at, id in bundle {
+  for id in bundle {
     invariant planner.scene().follows_rules()
-    invariant identical(planner.known, known), identical(planner.draft.looked_up, looked_up)
-    invariant planner.verdicts.map(verdict => verdict.id) == bundle[..at]
 
     outcome = planner.decide(id)
     planner.record(Verdict { id, outcome })

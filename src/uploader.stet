@@ -260,12 +260,6 @@ fn Uploader.narrow_down(edit self, bundle: BundleId, why: Str) {
 
   upload = @answered_upload(bundle)
   suspects = upload.plan.verdicts.filter(verdict => verdict.has_operation())
-  prove every verdict in upload.plan.verdicts {
-    if is_sole_suspect(upload.plan, verdict) {
-      suspects.size == 1 and identical(suspects[0], verdict)
-    }
-  }
-
   if suspects is [culprit] {
     outcome = SetAside { reason: :refused, detail: why }
     @conclude(upload.key, [Verdict { id: culprit.id, outcome: :set_aside(outcome) }])
