@@ -8,6 +8,9 @@
   Whatever carries them to and from the phones has to check that a phone is who it says it is.
 - **Are two changes to one path's points compatible?** Here they aren't, unless they're the same
   change, since a spliced line could be one that neither mapper walked.
+- **When are two bundles independent?** Here, when their edits name no feature in common. Two things
+  can't be known in time: a point that someone else has added to a path, and that a real id is that
+  of a new feature whose reply is still on its way. The server's checks keep both safe.
 - **How does a review end?** Here a reviewer sends a new edit, as any phone would. Nothing marks the
   old one as dealt with, so the review list only grows, oldest first.
 

@@ -63,20 +63,42 @@ Each is a line of JSON too. To get a receipt again, a phone resends the edit.
   answer without applying anything.
 
 ## What's proved
-- A path is put in a bundle only if each of its points was on the map that was looked up, or is
-  created earlier in that bundle. That the bundle hasn't deleted the point first is only tested.
-- Looking up a temporary number only finds what the same phone created under that number. Writing
-  the ids into bundles and receipts is only tested.
-- An edit is accepted just once, and sending it again changes nothing in the ledger. That a crash or
-  a lost reply never creates a second feature is only tested.
-- A merge keeps all that the mapper changed and all that anyone else did, and reports a conflict only
-  if there is one. The check before a deletion passes only if nobody has changed the feature. That
-  every upload goes through these, with the right version, is only tested.
-- The schedule never cuts a bundle that's over the size limit.
-- In each round of work, the journal is saved before that round's receipts and calls go out. That the
-  journal has all that a restart needs is only tested.
+The numbers are those of the rules in NOTES.md. The proofs are about the uploader's own logic, and
+src/plan_rules.stet says what a bundle's plan has to be. They take a lookup to show the map, and the
+server to behave as above. Writing the calls, reading the replies and printing are only tested.
 
-The rest is only tested too, including that bundles which run at once share no feature, and that
-edits outside a conflict reach the map. The tests compare random days of mapping with what each phone
-shows, run the command through simulated crashes, power cuts and lost replies, and kill the real
-program during a large upload. That an edit gets just one outcome is checked on every call.
+1. **Points first.** Each point of an uploaded path was on the map that was looked up, or is created
+   earlier in the bundle, and the bundle hasn't deleted it since.
+2. **Temporary numbers.** A number stands only for the one feature that the same phone created under
+   it. That feature's id is what goes into the bundle, and a receipt pairs the number with the id
+   that the server gave. The ids in the review list are only tested.
+3. **No second feature.** An edit is accepted just once, and sending it again changes nothing in the
+   ledger. An upload stays in doubt until the server answers it, and an accepted one settles all of
+   its edits. That a restart resends it under the same key, and doesn't plan its edits again, is
+   only tested, as is that no two runs share a key.
+4. **No overwriting.** Each update is the merge of the mapper's changes with the feature that was
+   looked up, as the bundle's earlier edits leave it. A merge keeps all that the mapper changed and
+   all that anyone else did. A deletion is only of a feature that's just as the mapper saw it. Both
+   name that feature's version. `uploaded`, `merged` and `unchanged` are each given only when true.
+5. **Only what's caught up.** A plan sets an edit aside exactly when it can't be read, uses a number
+   that has no feature, clashes with the map, or needs a point that's gone. Otherwise it's carried
+   out. The list of ids to look up has every real one that the edits name. A refusal sets aside only
+   the edit that had the upload's one operation. It's only tested that a bundle's lookup is made
+   with that list, that an edit is scheduled with or after those it needs, that each gets its turn
+   and halving ends, and that the `reason` and `detail` are the right ones.
+6. **Receipts hold.** Each new edit, upload and outcome gets a record for the journal, and a page of
+   records reads back as it was written. In each round of work, the page is saved before that round's
+   receipts and calls go out. A receipt that says an edit is saved is about one in the ledger, and
+   within a run a final one never changes. That replaying the journal restores all this is only
+   tested, and so are the `queued` receipts that end a run.
+7. **Bundles.** No new upload is over the size limit. That those which are under way at once share
+   no feature is only tested.
+
+These are checked on every call, and would stop the program: an edit gets just one outcome, one that
+has an outcome isn't put in a new upload, no two uploads in doubt share a key, and an update doesn't
+turn a point into a path or back.
+
+The tests play random days of mapping, with moves, reshapes, deletions, refusals, late replies and
+crashes. A slow model (src/referees.tests) judges each upload and final receipt, and rule 7 is checked
+at each step. Others run the command through simulated crashes, power cuts and lost replies, and kill
+the real program during a large upload.
