@@ -271,3 +271,34 @@ test "a reviewer sees both sides of each conflict, even while an upload is runni
     expect process.wait_for_exit(1s) == 0
   })
 }
+
+// ## Edits that can't be read
+
+// A phone's GPS gives more decimal places than an edit may have.
+fn too_precise(edit_line: Str) -> Text { edit_line.replace("-1.3133000", "-1.31330001") }
+
+// Returns how each edit ended, in order of their numbers.
+fn endings_in(output: Str) -> List<Text> {
+  receipts_in(output)
+    .sorted_by(receipt => receipt.seq)
+    .map(receipt => copy (receipt.reason?.name else receipt.status.name))
+}
+
+test "a path isn't drawn through an old point because the new one with its number is unreadable" {
+  with_tool(() => {
+    input = line("amina", 1, create(-1, point("name=Old")))
+      + too_precise(line("amina", 2, create(-1, point("name=New"))))
+      + line("amina", 3, create(-2, path([-1, 7])))
+    expect endings_in(run_command(upload_command, input: input).stdout)
+      == ["uploaded", "unreadable", "bad_reference"]
+    expect not Peers.map.is_in_use(501)
+  })
+}
+
+test "a path whose new point is unreadable is told which edit it depends on" {
+  with_tool(() => {
+    output = run_command(upload_command, input: too_precise(footpath("amina"))).stdout
+    expect endings_in(output) == ["unreadable", "depends"]
+    expect output.contains("edit 1, which creates -1, was set aside")
+  })
+}
