@@ -6,10 +6,9 @@ import server/scenarios {
   power_loss, run_command, set_peer, set_peer_behavior, start_command, wait,
 }
 import ./drafts { Operation }
-import ./edits { Action }
 import ./fake_map { FakeMap }
 import ./receipts { Receipt }
-import ./samples { change, create, path, point }
+import ./samples { change, create, line, path, point, too_precise }
 
 shared type Server { map: FakeMap = FakeMap {} }
 
@@ -55,10 +54,6 @@ fn with_tool(scene: fn()) {
 }
 
 const upload_command = "--state state upload"
-
-fn line(phone: Str, seq: Int, action: Action) -> Text {
-  "\{\"phone\":\"{phone}\",\"seq\":{seq},{json.encode(action)[1..]}\n"
-}
 
 // A new point, and a path from it to the tap.
 fn footpath(phone: Str) -> Text {
@@ -273,9 +268,6 @@ test "a reviewer sees both sides of each conflict, even while an upload is runni
 }
 
 // ## Edits that can't be read
-
-// A phone's GPS gives more decimal places than an edit may have.
-fn too_precise(edit_line: Str) -> Text { edit_line.replace("-1.3133000", "-1.31330001") }
 
 // Returns how each edit ended, in order of their numbers.
 fn endings_in(output: Str) -> List<Text> {

@@ -1,4 +1,5 @@
 // Short ways for tests to write features and edits.
+import json
 import ./edits { Action, Change, Create, Delete, Edit, EditId }
 import ./features { Feature, Position, Tags }
 
@@ -31,6 +32,13 @@ pub fn change(id: Int, before: Feature, after: Feature) -> Action {
 pub fn sent(phone: Str, seq: Int, action: Action) -> Edit {
   Edit { id: EditId { phone, seq }, content: :readable(action) }
 }
+
+pub fn line(phone: Str, seq: Int, action: Action) -> Text {
+  "\{\"phone\":\"{phone}\",\"seq\":{seq},{json.encode(action)[1..]}\n"
+}
+
+// A phone's GPS gives more decimal places than an edit may have.
+pub fn too_precise(edit_line: Str) -> Text { edit_line.replace("-1.3133000", "-1.31330001") }
 
 // Returns every number in an action. The tests don't use `Action.ids`, since they check what does.
 pub fn numbers_in(action: Action) -> List<Int> {
