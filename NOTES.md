@@ -36,7 +36,8 @@
 - An edit that has a phone and a number but is otherwise invalid is set aside, and uses up its number.
   A line without them gets no receipt, and is reported on standard error.
 - A temporary number is for life. If a phone creates a second feature with it, that edit and each later
-  one that uses the number are set aside. So a phone that loses its data has to take a new name.
+  one that uses the number are set aside. An invalid edit counts too, if its `op` is `create` and its
+  `id` can be read. So a phone that loses its data has to take a new name.
 - Where two phones conflict, the one that's uploaded first wins.
 - Edits that arrive within half a second are scheduled together. Unconnected ones never share a bundle.
 - An upload that was in doubt is resent as it was, even if `--bundle-size` has since been lowered.

@@ -20,7 +20,9 @@ pub Action is Json { tag = :member("op") }
 
 // An edit that can't be read still uses up its number, so that the phone's later ones can go on.
 pub type Content = readable(Action) | unreadable(Unreadable)
-pub data Unreadable { line: Text, problem: Text }
+
+// If it's plainly meant to create a feature, it uses up that temporary number too.
+pub data Unreadable { line: Text, problem: Text, new_number: Int? = none }
 
 pub data Edit { id: EditId, content: Content }
 pub Edit is Json
@@ -67,6 +69,32 @@ pub fn Action.ids(self) -> List<Int> {
   ids
 }
 
+// Returns the temporary number that an edit gives to a new feature, whether or not it can be read.
+pub fn Content.new_number(self) -> Int? {
+  match self {
+    :readable(:create(create)) => create.id
+    :readable(_) => none
+    :unreadable(unreadable) => unreadable.new_number
+  }
+}
+
+pub spec fn Content.names(self, number: Int) -> Bool {
+  match self {
+    :readable(action) => action.names(number)
+    :unreadable(unreadable) => unreadable.new_number == number
+  }
+}
+
+// Returns every id that an edit is known to name.
+pub fn Content.ids(self) -> List<Int> {
+  claim every number: Int { result.has(number) == @names(number) }
+
+  match self {
+    :readable(action) => action.ids()
+    :unreadable(unreadable) => if unreadable.new_number is some(number) { [number] } else { [] }
+  }
+}
+
 fn is_too_short(feature: Feature) -> Bool { not feature.is_point() and feature.points().size < 2 }
 
 // Says what's wrong with an action that no map could accept.
@@ -85,14 +113,25 @@ fn Action.problem(self) -> Str? {
 data Line { phone: Phone, seq: Seq, action: Flat<Action> }
 Line is Json
 
+data Heading is Json { op: Text, id: Int }
+
+fn new_number_in(line: Str) -> Int? {
+  heading = json.decode<Heading>(line) catch _ { return none }
+  if heading.op == "create" and heading.id < 0 { heading.id } else { none }
+}
+
+fn unreadable_line(line: Str, problem: Str) -> Content {
+  :unreadable(Unreadable { line, problem, new_number: new_number_in(line) })
+}
+
 fn read_content(line: Str) -> Content {
   // This is strict because a misspelled "tags" would otherwise read as removing every tag.
   parsed = json.decode_strict<Line>(line) catch e {
-    return :unreadable(Unreadable { line, problem: e.public_message() })
+    return unreadable_line(line, e.public_message())
   }
 
   action = parsed.action.value
-  if action.problem() is some(problem) { return :unreadable(Unreadable { line, problem }) }
+  if action.problem() is some(problem) { return unreadable_line(line, problem) }
   :readable(action)
 }
 

@@ -68,3 +68,16 @@ test "damaged input never panics" (position: u16, new_byte: u8?) {
   if new_byte is some(byte) { line[index] = byte } else { line.truncate(index) }
   _ = parse(line) catch NotAnEdit(_) { return }
 }
+
+test "an unreadable edit takes a temporary number only if it says that it creates one" {
+  for (fields, number) in [
+    (`"op":"create","id":-3,"after":{"shape":{"path":[1]}}`, some(-3)),
+    (`"op":"create","id":-3.0`, some(-3)),
+    (`"op":"create","id":3`, none),
+    (`"op":"create"`, none),
+    (`"op":"change","id":-3`, none),
+  ] {
+    content = parse(line_with(fields)).content
+    expect content is :unreadable(_) and content.new_number() == number
+  }
+}

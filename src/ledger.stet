@@ -29,8 +29,8 @@ pub type Ledger {
   }
 
   claim every id, known in @edits {
-    if is_released(@last_released, id) and known.content is :readable(:create(create)) {
-      @creators.get(TemporaryId { phone: id.phone, number: create.id }) is some(found)
+    if is_released(@last_released, id) and known.content.new_number() is some(number) {
+      @creators.get(TemporaryId { phone: id.phone, number }) is some(found)
         and (found.first == id.seq or (found.second is some(second) and second <= id.seq))
     }
   }
@@ -50,9 +50,10 @@ pub type Ledger {
   }
 
 spec fn creates(known: Map<EditId, Edit>, id: EditId, number: Int) -> Bool {
-  known.get(id) is some(found)
-    and found.content is :readable(:create(create))
-    and create.id == number
+  known.get(id) is some(found) and match found.content {
+    :readable(action) => action is :create(create) and create.id == number
+    :unreadable(unreadable) => unreadable.new_number == number
+  }
 }
 
 spec fn is_released(last_released: Map<Phone, Seq>, id: EditId) -> Bool {
@@ -114,8 +115,8 @@ fn Ledger.release_next(edit self, phone: Phone) -> EditId? {
 
   id = EditId { phone, seq: @first_missing(phone) }
   next = try @edits.get(id)
-  if next.content is :readable(:create(create)) {
-    temporary = TemporaryId { phone, number: create.id }
+  if next.content.new_number() is some(number) {
+    temporary = TemporaryId { phone, number }
     if edit @creators.get(temporary) is some(found) {
       found.second = found.second else id.seq
     } else {

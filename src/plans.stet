@@ -20,8 +20,8 @@ pub data Plan { operations: List<Operation>, verdicts: List<Verdict> }
 pub Plan is Json
 
 pub spec fn touches(known: Ledger, id: EditId, feature: Identity) -> Bool {
-  known.edits.get(id)?.content is some(:readable(action)) and any number: Int {
-    action.names(number) and known.meaning(id, number) == feature
+  known.edits.get(id)?.content is some(content) and any number: Int {
+    content.names(number) and known.meaning(id, number) == feature
   }
 }
 
@@ -30,8 +30,8 @@ pub spec fn touches(known: Ledger, id: EditId, feature: Identity) -> Bool {
 pub fn features_of(known: Ledger, id: EditId) -> List<Identity> {
   claim every feature: Identity { result.has(feature) == touches(known, id, feature) }
 
-  :readable(action) = known.edits[id].content else return []
-  action.ids().filter_map(number => known.identify(id, number) catch SetAside(_) { none })
+  numbers = known.edits[id].content.ids()
+  numbers.filter_map(number => known.identify(id, number) catch SetAside(_) { none })
 }
 
 // Returns the real ids that have to be looked up before these edits can be planned.
