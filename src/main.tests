@@ -294,3 +294,16 @@ test "a path whose new point is unreadable is told which edit it depends on" {
     expect output.contains("edit 1, which creates -1, was set aside")
   })
 }
+
+test "an unreadable edit keeps its receipt when it's resent with its tags in another order" {
+  with_tool(() => {
+    runs = ["a=1 b=2", "b=2 a=1"].map(
+      tags => run_command(
+        upload_command,
+        input: too_precise(line("amina", 1, create(-1, point(tags)))),
+      )
+    )
+    expect endings_in(runs[0].stdout) == ["unreadable"]
+    expect runs[1] == CommandResult { stdout: runs[0].stdout }
+  })
+}
