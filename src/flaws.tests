@@ -87,3 +87,32 @@ test "an edit changes only the feature that its phone means, whichever edits can
 
   expect receipts.map(receipt => copy (receipt.reason?.name else receipt.status.name)) == endings
 }
+
+// The ways that JSON libraries differ in how they write one value.
+data Spelling { swaps_tags: Bool, adds_spaces: Bool, escapes: Bool, drops_zeros: Bool }
+
+fn tap_line(name: Str, flaw: Flaw?, spelling: Spelling) -> Text {
+  tags = if spelling.swaps_tags { "name={name} drawn=é" } else { "drawn=é name={name}" }
+  var text = with_flaw(line("amina", 1, create(-1, point(tags))), flaw)
+  if spelling.adds_spaces { text = text.replace(":", ": ") }
+  if spelling.escapes { text = text.replace("é", `\u00e9`) }
+  if spelling.drops_zeros { text = text.replace("36.7876000", "36.7876") }
+  text
+}
+
+test "an edit gets its receipt again however it's spelled, and a different one is rejected" (
+  flaw: Flaw?,
+  spellings: (Spelling, Spelling),
+) {
+  var world = World {}
+  first = world.run(tap_line("Tap", flaw, spellings.0))
+  for (name, other_flaw) in [
+    ("Well", flaw),
+    ("Tap", if flaw is none { some(Flaw.too_precise) } else { none }),
+  ] {
+    expect world.run(tap_line(name, other_flaw, spellings.1)).map(receipt => receipt.status)
+      == [:rejected]
+  }
+
+  expect world.run(tap_line("Tap", flaw, spellings.1)) == first
+}
