@@ -35,7 +35,8 @@ seven decimal places.
     {"phone":"amina","seq":4,"op":"delete","id":-2,"before":{"shape":{"path":[-1,1]},"tags":{"surface":"dirt"}}}
 
 ## Receipts
-Each is a line of JSON too. To get a receipt again, a phone resends the edit.
+Each is a line of JSON too. To get a receipt again, a phone resends the edit. Spaces and the order of
+its fields and tags needn't be the same.
 
     {"phone":"amina","seq":1,"status":"uploaded","temporary_id":-1,"id":3}
 

@@ -78,6 +78,24 @@ pub fn Content.new_number(self) -> Int? {
   }
 }
 
+// Says whether two edits are the same, however their JSON was spelled.
+pub fn Content.is_same_as(self, other: Content) -> Bool {
+  claim if self is :readable(_) or other is :readable(_) { result == (self == other) }
+  claim if identical(self, other) { result }
+
+  // Only the lines count, since the problem that's found first depends on the spelling.
+  if self is :unreadable(one) and other is :unreadable(another) {
+    return normalized(one.line) == normalized(another.line)
+  }
+
+  self == other
+}
+
+// A line that's too long to be normalized is left as it is.
+fn normalized(line: Str) -> Text {
+  json.normalize(line) catch _ { copy line }
+}
+
 pub spec fn Content.names(self, number: Int) -> Bool {
   match self {
     :readable(action) => action.names(number)

@@ -116,3 +116,20 @@ test "an edit gets its receipt again however it's spelled, and a different one i
 
   expect world.run(tap_line("Tap", flaw, spellings.1)) == first
 }
+
+test "an unreadable edit that an earlier release saved is still known when it's resent" {
+  text = too_precise(line("amina", 1, create(-1, point()))).trim()
+  content =
+    json.object().put("line", copy text).put("problem", "it was worded differently").finish()
+  var world = World {
+    journal: [
+      `{"records":[{"received":{"id":{"phone":"amina","seq":1},"content":{"unreadable":`
+        + content
+        + `}}}]}`,
+    ],
+  }
+
+  first = world.run("")
+  expect first.map(receipt => receipt.status) == [:set_aside]
+  expect world.run(text) == first
+}

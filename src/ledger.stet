@@ -93,6 +93,11 @@ pub fn Ledger.receive(edit self, arrived: Edit) -> Arrival {
   claim (result is :accepted(_)) == not (old @edits).has(arrived.id)
   claim if result is :accepted(_) { @edits.has(arrived.id) } else { identical(self, old self) }
 
+  // A resend is never taken for a different edit, nor a different edit for a resend.
+  claim if (old @edits).get(arrived.id) is some(known) {
+    (result is :resent) == known.content.is_same_as(arrived.content)
+  }
+
   // It's kept as it was sent, and none of its phone's edits is held back without a gap before it.
   claim if result is :accepted(_) {
     identical(@edits[arrived.id], arrived)
@@ -100,7 +105,7 @@ pub fn Ledger.receive(edit self, arrived: Edit) -> Arrival {
   }
 
   if @edits.get(arrived.id) is some(known) {
-    return if known == arrived { :resent } else { :mismatched }
+    return if known.content.is_same_as(arrived.content) { :resent } else { :mismatched }
   }
 
   @edits[arrived.id] = arrived
