@@ -2,8 +2,8 @@
 import json { Json }
 import tasks
 import server/scenarios {
-  Behavior, CommandResult, FakeResponse, PeerRequest, Peers, becomes_true, checkpoint, peer_address,
-  power_loss, run_command, set_peer, set_peer_behavior, start_command, wait,
+  Behavior, CommandResult, FakeResponse, PeerRequest, Peers, becomes_true, checkpoint, main_host,
+  peer_address, power_loss, run_command, set_peer, set_peer_behavior, start_command, wait,
 }
 import ./drafts { Operation }
 import ./fake_map { FakeMap }
@@ -305,5 +305,32 @@ test "an unreadable edit keeps its receipt when it's resent with its tags in ano
     )
     expect endings_in(runs[0].stdout) == ["unreadable"]
     expect runs[1] == CommandResult { stdout: runs[0].stdout }
+  })
+}
+
+// ## A failing disk
+
+test "an upload that a failing disk may not have saved isn't sent from a full one" {
+  input = line("amina", 1, create(-1, point("note={"x".repeat(10_000)}")))
+  with_tool(() => {
+    // The disk takes the upload's record, but can't sync it or remove it again.
+    set_peer_behavior("map", Behavior { path: "/features", delay: 10s })
+    process = start_command(upload_command)
+    process.type_text(input + line("amina", 2, create(-2, path([-1, 7]))))
+    wait(5s)
+    main_host().edit_disk(disk => disk.failing_changes = [each(0..4)] + List.filled(20, 0))
+    expect process.wait_for_exit(1m) == 4
+
+    main_host().edit_disk(disk => {
+      disk.failing_changes = []
+      disk.free_bytes = 0
+    })
+
+    expect run_command(upload_command).exit_code == 4
+
+    power_loss()
+    main_host().edit_disk(disk => disk.free_bytes = 1 << 30)
+    expect run_command(upload_command).exit_code == 0
+    expect Peers.map.applied_sizes == [2]
   })
 }
