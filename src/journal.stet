@@ -1,6 +1,7 @@
 // Keeps the history on disk. Its pages are never dropped, since a phone may resend an edit or use
 // one of its temporary numbers at any later time.
 import backoff
+import error
 import json
 import server/wal
 import ./history { History, Page }
@@ -11,8 +12,14 @@ pub unique type Journal { log: wal.BlockingLog }
 
 // Opens or creates the journal in a folder, and keeps other writers out until the program ends.
 pub fn open(folder: Path) -> (Journal, History) {
+  claim if succeeds { wal.BlockingLog.is_ok returned true }
+
   var past = History.new()
   log = wal.open_blocking(folder, log_name, record => replay(edit past, record))
+
+  // What was replayed may not be on the disk until the log has been copied, so nothing may rely on
+  // it.
+  if not log.is_ok() { fail error.other("the disk needs room for a copy of it") }
   (Journal { log }, past)
 }
 

@@ -1,4 +1,3 @@
-import error
 import system { FakeDisk }
 import ./samples { create, point, sent }
 
