@@ -110,3 +110,15 @@ test "the rest of a halved bundle waits for another that found its new feature o
   rig.finish()
   expect rig.map.feature(501) == point("a=1 b=1")
 }
+
+test "nobody else is blamed when an edit builds on the mapper's own, which was set aside" {
+  var rig = Rig.new()
+  rig.map.put(7, point("name=A"))
+  rig.send("amina", [
+    change(7, point("name=A"), point("name=B banned=yes")),
+    change(7, point("name=B banned=yes"), point("name=C banned=yes")),
+  ])
+  rig.finish()
+  expect rig.receipts.map(receipt => receipt.detail)
+    == ["banned tag", `the map differs from what the mapper saw in the tag "name"`]
+}
