@@ -319,6 +319,24 @@ test "and so it does on a long rough day" (seed: u32, bundle_size: Limit, jobs: 
   _ = play_long_rough_day(seed, bundle_size, jobs)
 }
 
+fn by_first_mapper(event: RoughEvent) -> RoughEvent? {
+  match event {
+    :mapper_alters(_, pick, alteration) => :mapper_alters(true, pick, alteration)
+    :draw_spoiled(_) => :draw_spoiled(true)
+    :calm(:draw_point(true) | :draw_path(true, _, _) | :rename(true, _) | :send_all(true)) => event
+    :calm(:answer(_) | :crash) => event
+    else => none
+  }
+}
+
+test "a mapper who has the map to herself is never told of someone else's change" (seed: u32) {
+  var rng = random.new(seed)
+  events = List.filled_by(120, _ => random_rough_event(edit rng)).filter_map(by_first_mapper)
+  for _, receipt in play_rough_day(events, 3, 2).rig.finals {
+    expect not (receipt.detail else "").contains("someone else")
+  }
+}
+
 fn kind_of(action: Action) -> Str {
   match action {
     :create(_) => "create"
