@@ -43,7 +43,7 @@ its fields and tags needn't be the same.
 | Status | Meaning | Final |
 |-|-|-|
 | `uploaded` | The feature is as the mapper left it | yes |
-| `merged` | It has the mapper's changes and someone else's | yes |
+| `merged` | It has this edit's changes, and keeps what the mapper didn't see, such as someone else's | yes |
 | `unchanged` | The map was already that way | yes |
 | `set_aside` | It's in the review list. `reason` and `detail` say why | yes |
 | `queued` | It's saved, and still to be uploaded | no |

@@ -253,7 +253,7 @@ test "a reviewer sees both sides of each conflict, even while an upload is runni
     run = run_command("--state state review")
     expect run.exit_code == 0
     expect run.stdout.lines() == [
-      `{"phone":"amina","seq":3,"reason":"conflict","detail":"someone else changed the tag \"by\"",`
+      `{"phone":"amina","seq":3,"reason":"conflict","detail":"the map differs from what the mapper saw in the tag \"by\"",`
         + `"edit":{"op":"change","id":-2,"before":{"shape":{"path":[-1,7]},"tags":{}},`
         + `"after":{"shape":{"path":[-1,7]},"tags":{"by":"me"}}},`
         + `"real_ids":[{"temporary_id":-2,"id":502},{"temporary_id":-1,"id":501}],`

@@ -262,8 +262,13 @@ fn Planner.in_draft_ids(self, user: EditId, feature: Feature) -> Feature {
   feature.renumbered(number => @draft_id(user, number))
 }
 
+// This doesn't say who made the difference, since it may be the mapper's own edit that's missing.
 fn describe(conflict: Conflict, on_map: Feature) -> SetAside {
   var values = conflict.in_tags.map(key => "the tag {json.quote(key)}")
   if conflict.in_shape { values.insert(0, "the shape") }
-  SetAside { reason: :conflict, detail: "someone else changed {values.join(", ")}", on_map }
+  SetAside {
+    reason: :conflict,
+    detail: "the map differs from what the mapper saw in {values.join(", ")}",
+    on_map,
+  }
 }

@@ -58,7 +58,7 @@ test "a conflict sets aside one edit, and not the next one to that feature" {
   )
   expect planned.operations == [:update(stored(7, point("name=C fee=no")))]
   expect planned.outcomes() == [
-    aside(:conflict, `someone else changed the tag "name"`, point("name=C")),
+    aside(:conflict, `the map differs from what the mapper saw in the tag "name"`, point("name=C")),
     done(:merged, 7),
     done(:unchanged, 7),
   ]
@@ -86,7 +86,7 @@ test "deleting agrees with a deletion, and conflicts with a change" {
   expect planned.outcomes() == [
     done(:uploaded, 1),
     done(:unchanged, 2),
-    aside(:conflict, `someone else changed the tag "a"`, point("a=1")),
+    aside(:conflict, `the map differs from what the mapper saw in the tag "a"`, point("a=1")),
     aside(:conflict, "2 is no longer on the map"),
   ]
 }
@@ -101,7 +101,7 @@ test "the other side of a conflict is reported with real ids" {
     [stored(9, path([1, 2]))],
   )
   expect planned.outcomes([501])[2]
-    == aside(:conflict, "someone else changed the shape", path([1, 501]))
+    == aside(:conflict, "the map differs from what the mapper saw in the shape", path([1, 501]))
 }
 
 test "a reused number, or a path through itself, creates nothing" {
