@@ -81,3 +81,9 @@ test "an unreadable edit takes a temporary number only if it says that it create
     expect content is :unreadable(_) and content.new_number() == number
   }
 }
+
+test "phones whose names end in different halves of an emoji aren't taken for one" {
+  expect parse(`{"phone":"amina \ud83d","seq":1}`) fails NotAnEdit { .. }
+  expect parse(`{"phone":"amina \ud83e","seq":1}`) fails NotAnEdit { .. }
+  expect parse(`{"phone":"amina \ud83d\ude00","seq":1,"op":"\ud83d"}`).id.phone == "amina 😀"
+}
