@@ -155,6 +155,11 @@ fn read_content(line: Str) -> Content {
 
 pub fn parse(line: [u8]) -> Edit {
   text = line.utf8() else fail NotAnEdit { problem: "it isn't UTF-8" }
-  id = json.decode<EditId>(text) catch e { fail NotAnEdit { problem: e.public_message() } }
+
+  // This is strict because two phones' names could otherwise read alike.
+  id = json.decode_strict<EditId>(text, ignores_unknown_names: true) catch e {
+    fail NotAnEdit { problem: e.public_message() }
+  }
+
   Edit { id, content: read_content(text) }
 }
