@@ -61,18 +61,21 @@ its fields and tags needn't be the same.
   answers 413, or 422 with `{"error":"…"}`, to what it won't accept, such as deleting a point that's
   in use. A 401 or 403 stops the run, and anything else is tried again.
 - **It has to remember its answer to each `Idempotency-Key`,** even a 412 or a 422, and repeat that
-  answer without applying anything.
+  answer without applying anything. Nothing in front of it may answer 413 to a key that it has accepted,
+  or that bundle's features are created again.
 
 ## What's proved
 The numbers are those of the rules in NOTES.md. The proofs are about the uploader's own logic, and
 src/plan_rules.stet says what a bundle's plan has to be. They take a lookup to show the map, and the
-server to behave as above. Writing the calls, reading the replies and printing are only tested.
+server to behave as above. Reading the edits, writing the calls, reading the replies and printing are
+only tested.
 
 1. **Points first.** Each point of an uploaded path was on the map that was looked up, or is created
    earlier in the bundle, and the bundle hasn't deleted it since.
 2. **Temporary numbers.** A number stands only for the one feature that the same phone created under
-   it. That feature's id is what goes into the bundle, and a receipt pairs the number with the id
-   that the server gave. The ids in the review list are only tested.
+   it, where a phone is known just by its name and rejected edits don't count. That feature's id is
+   what goes into the bundle, and a receipt pairs the number with the id that the server gave. The ids
+   in the review list are only tested.
 3. **No second feature.** An edit is accepted just once, and sending it again changes nothing in the
    ledger. An upload stays in doubt until the server answers it, and an accepted one settles all of
    its edits. That a restart resends it under the same key, and doesn't plan its edits again, is
@@ -89,9 +92,10 @@ server to behave as above. Writing the calls, reading the replies and printing a
    and halving ends, and that the `reason` and `detail` are the right ones.
 6. **Receipts hold.** Each new edit, upload and outcome gets a record for the journal, and a page of
    records reads back as it was written. In each round of work, the page is saved before that round's
-   receipts and calls go out. A receipt that says an edit is saved is about one in the ledger, and
-   within a run a final one never changes. That replaying the journal restores all this is only
-   tested, and so are the `queued` receipts that end a run.
+   receipts and calls go out. A run doesn't start until the log says that what it read is safe on the
+   disk. A receipt that says an edit is saved is about one in the ledger, and within a run the receipt
+   for its outcome never changes. It's only tested that a resend gets that receipt and not `rejected`,
+   that replaying the journal restores all this, and that a run ends with the right `queued` receipts.
 7. **Bundles.** No new upload is over the size limit. That those which are under way at once share
    no feature is only tested.
 
@@ -101,5 +105,6 @@ turn a point into a path or back.
 
 The tests play random days of mapping, with moves, reshapes, deletions, refusals, late replies and
 crashes. A slow model (src/referees.tests) judges each upload and final receipt, and rule 7 is checked
-at each step. Others run the command through simulated crashes, power cuts and lost replies, and kill
-the real program during a large upload.
+at each step. Others draw unreadable edits, reused numbers and respelled resends, run the command
+through simulated crashes, power cuts, failing disks and lost replies, and kill the real program during
+a large upload.
