@@ -63,6 +63,6 @@
 - An upload that was in doubt is resent as it was, even if `--bundle-size` has since been lowered.
 - While the input is open, a failing server is retried without end.
 - One `upload` runs on a state folder at a time, and `review` may run beside it.
-- `upload` needs room for a second copy of the journal when it starts, and exits with 4 without it.
+- `upload` may have to copy the journal when it starts, and exits with 4 if there's no room for that.
 - Nothing is ever dropped from the journal, and a run holds it all in memory: about 500 bytes on disk
   and 800 in memory for each edit.
